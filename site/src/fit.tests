@@ -1,0 +1,53 @@
+import ./helpers { over }
+
+test "with no answers the ruler is even, and least certain in the middle" {
+  fit = Fit()
+  expect fit.ruler == Ruler.even()
+  expect fit.least_certain_stage() == 10
+}
+
+test "an answer stretches the pair that was chosen, and narrows the uncertainty" {
+  early = Fit.of([over((0, 10), (10, 20))])
+  late = Fit.of([over((10, 20), (0, 10))])
+
+  // By hand, the middle moves about 0.72 of its first standard deviation, which is near 140.
+  expect 590 <= early.ruler.marks[10] <= 610
+  expect early.ruler.marks[10] + late.ruler.marks[10] == 1000
+  expect early.uncertainty() < Fit().uncertainty()
+}
+
+test "a first answer has nothing to contradict, however odd it is" {
+  expect Fit().verdict_on(over((0, 1), (1, 20))) == :fits
+}
+
+test "each kind of contradiction is named" {
+  fit = Fit.of([over((0, 4), (6, 10)), over((6, 10), (12, 16))])
+  expect fit.verdict_on(over((12, 16), (6, 10))) == :reverses(1)
+  expect fit.verdict_on(over((12, 16), (0, 4))) == :closes_circle
+  expect fit.verdict_on(over((18, 20), (0, 12))) == :defies_ruler
+  expect fit.verdict_on(over((0, 4), (12, 16))) == :fits
+}
+
+test "a contradictory answer still moves the ruler" {
+  answer = over((0, 10), (10, 20))
+  torn = Fit.of([answer, answer.reversed()])
+  expect torn.contradictions() == 1
+  expect torn.ruler.marks[10] < Fit.of([answer]).ruler.marks[10] - 100
+}
+
+test "a contradiction still costs certainty after later answers" {
+  answer = over((0, 10), (10, 20))
+  later: List<Answer> = [over((0, 5), (5, 10)), over((15, 20), (10, 15))]
+  steady = Fit.of([answer, answer] + later)
+  torn = Fit.of([answer, answer.reversed()] + later)
+  expect torn.uncertainty() > steady.uncertainty()
+}
+
+test "the numbers stay finite through any answers, given over and over" (answers: List<Answer>) {
+  var fit = Fit()
+  for turn in 0..min(answers.size * 10, 100) { fit.record(answers[turn % answers.size]) }
+  estimate = fit.belief.estimate()
+  for stage in 0..=last_stage {
+    expect estimate.places[stage].is_finite() and estimate.spread(stage).is_finite()
+  }
+}
