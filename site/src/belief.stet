@@ -19,8 +19,8 @@ const noise_per_step = 0.003
 // The share of answers that are taken to be slips of the hand.
 const slip_rate = 0.03
 
-// The share of the certainty gained so far that a contradiction takes back.
-const setback = 0.08
+// The share of the certainty gained so far that the most blatant contradiction takes back.
+const worst_setback = 0.2
 
 pub type Belief { log_steps: List<F64>, covariance: Matrix }
 
@@ -45,7 +45,9 @@ pub fn Belief.learn(edit self, answer: Answer, is_contradictory: Bool) {
     @weighted_sum(step => weight_in(answer.more, step) - weight_in(answer.less, step))
   pull = matrix.times(@covariance, slopes)
   variance = matrix.dot(slopes, pull) + noise_variance(answer.more, answer.less)
-  (shift, shrink) = correction(lead / variance.sqrt())
+  z = lead / variance.sqrt()
+  (shift, shrink) = correction(z)
+  setback = setback_at(z)
 
   for step in 0..last_stage { @log_steps[step] += pull[step] * shift / variance.sqrt() }
   @covariance = matrix.square(last_stage, (i, j) => {
@@ -91,11 +93,15 @@ fn noise_variance(first: Pair, second: Pair) -> F64 {
 // expected lead should shift by, and the share of its variance that the answer removes.
 fn correction(z: F64) -> (F64, F64) {
   density = (-z * z / 2.0).exp() / 360.0.to_radians().sqrt()
-  chance = (-z / 2.0.sqrt()).erfc() / 2.0
   attentive = 1.0 - 2.0 * slip_rate
-  shift = attentive * density / (slip_rate + attentive * chance)
+  shift = attentive * density / (slip_rate + attentive * chance_of(z))
   (shift, shift * (shift + z))
 }
+
+// Anyone wavers on a close call, so that costs far less than contradicting what was plain.
+fn setback_at(z: F64) -> F64 { worst_setback * (1.0 - chance_of(z)).powi(6) }
+
+fn chance_of(z: F64) -> F64 { (-z / 2.0.sqrt()).erfc() / 2.0 }
 
 // The standard deviation of a stage's place.
 pub fn Estimate.spread(self, stage: Stage) -> F64 { @covariance[stage][stage].abs().sqrt() }

@@ -46,6 +46,7 @@ pub fn Fit.of(answers: [Answer]) -> Fit {
 
 pub fn Fit.least_certain_stage(self) -> Stage {
   claim every stage in 0..=last_stage { @margins[stage] <= @margins[result] }
+  claim 0 < result < last_stage
 
   var widest: Stage = 0
   for stage in 0..=last_stage {

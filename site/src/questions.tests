@@ -1,0 +1,106 @@
+import ./helpers { over }
+import ./ruler { Ruler }
+
+// A made-up player, whose steps wander in size from one stage to the next.
+fn random_eye(edit rng: random.Rng) -> Ruler {
+  var totals: List<F64> = [0.0], log_size = rng.normal() * 0.6
+  for stage in 0..last_stage {
+    log_size = 0.7 * log_size + 0.45 * rng.normal()
+    totals.push(totals[stage] + log_size.exp())
+  }
+
+  Ruler(totals.map(total => (1000.0 * total / totals[last_stage]).to_int_clamped()))
+}
+
+// Answers as someone would who sees by `eye`, and misjudges by about `noise` levels.
+fn play(eye: Ruler, noise: F64, count: Int, edit rng: random.Rng) -> Fit {
+  var fit = Fit()
+  for _ in 0..count {
+    question = next_question(fit)
+    lead = F64(question.first.length_on(eye) - question.second.length_on(eye))
+    fit.record(question.answer(if lead + noise * rng.normal() > 0.0 { :first } else { :second }))
+  }
+
+  fit
+}
+
+// These are averages over the players. `error` is in levels, and `covered` is the percentage of
+// marks whose margin holds the truth.
+data Crowd { error: Int, covered: Int, uncertainty: Int, contradictions: F64 }
+
+fn crowd(players: Int, noise: F64, count: Int) -> Crowd {
+  var rng = random.new(1)
+  var error = 0, covered = 0, uncertainty = 0, contradictions = 0
+  for _ in 0..players {
+    eye = random_eye(edit rng)
+    fit = play(eye, noise, count, edit rng)
+    uncertainty += fit.uncertainty()
+    contradictions += fit.contradictions()
+    for stage in 1..last_stage {
+      miss = (fit.ruler.marks[stage] - eye.marks[stage]).abs()
+      error += miss
+      if miss <= fit.margins[stage] { covered += 1 }
+    }
+  }
+
+  marks = players * (last_stage - 1)
+  Crowd {
+    error: error / marks,
+    covered: 100 * covered / marks,
+    uncertainty: uncertainty / players,
+    contradictions: F64(contradictions) / F64(players),
+  }
+}
+
+test "the first question weighs one side of the middle against the other" {
+  question = next_question(Fit())
+  expect question.first.shows(10) and question.second.shows(10)
+}
+
+test "questions move to the half of the ruler that hasn't been asked about" {
+  early: List<Answer> = [
+    over((0, 10), (10, 20)), over((9, 20), (0, 8)), over((0, 9), (10, 20)), over((10, 20), (0, 8)),
+    over((0, 5), (5, 10)), over((4, 10), (0, 4)), over((0, 3), (3, 6)), over((6, 10), (0, 3)),
+  ]
+  mirrored = early.map(
+    it => over((20 - it.more.to, 20 - it.more.from), (20 - it.less.to, 20 - it.less.from))
+  )
+  expect Fit.of(early).least_certain_stage() > 11
+  expect Fit.of(mirrored).least_certain_stage() < 9
+}
+
+test "every fourth question is one whose answer the ruler expects" {
+  var rng = random.new(2)
+  for count in [3, 7, 27] {
+    fit = play(Ruler.even(), 50.0, count, edit rng)
+    question = next_question(fit)
+    expect fit.belief.estimate().outlook(question.first, question.second).clarity >= 1.3
+  }
+}
+
+test "the earlier pair comes on both sides" {
+  var fit = Fit(), earlier_first = 0
+  for _ in 0..30 {
+    question = next_question(fit)
+    if question.first.from < question.second.from { earlier_first += 1 }
+    fit.record(question.answer(:first))
+  }
+
+  expect 10 <= earlier_first <= 20
+}
+
+test "thirty answers find a careful player's ruler, and its margins hold nine marks in ten" {
+  set_time_limit(120s)
+  expect crowd(30, 50.0, 0).error > 60
+  careful = crowd(30, 50.0, 30)
+  expect careful.error <= 25
+  expect careful.covered >= 90
+  expect careful.uncertainty <= 60
+}
+
+test "guessing is caught, and gets much wider margins" {
+  set_time_limit(120s)
+  guessing = crowd(20, 1_000_000.0, 30)
+  expect guessing.contradictions >= 6.0
+  expect guessing.uncertainty >= 85
+}
