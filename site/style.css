@@ -18,3 +18,19 @@
 }
 
 body { background: var(--paper); color: var(--ink); }
+
+main { max-width: 68rem; margin-inline: auto; padding: 1.25rem 1rem 3rem; }
+h1, h2, h3, p, figure { margin: 0; }
+h1 { font-size: clamp(1.9rem, 5vw, 2.6rem); }
+h2 { font-size: clamp(1.3rem, 3.5vw, 1.7rem); }
+h3 { font-size: 1.25rem; }
+
+.masthead { display: grid; gap: 0.25rem; margin-bottom: 0.75rem; }
+.masthead p, .caption { color: var(--plain); }
+.caption { font-size: 0.875rem; }
+
+.screen, section.plate { display: grid; grid-template-columns: minmax(0, 1fr); gap: 0.8rem; }
+.screen { padding-top: 1rem; }
+.heading { display: flex; flex-wrap: wrap; align-items: center; justify-content: space-between; gap: 0.25rem 1rem; }
+.halves { display: grid; grid-template-columns: repeat(auto-fit, minmax(min(19rem, 100%), 1fr)); gap: 0.8rem; }
+.plate { padding: 1rem; border: 1px solid var(--rule); border-radius: 14px; background: var(--plate); }

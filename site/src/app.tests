@@ -1,3 +1,64 @@
-import test_tabs { css, open_tab }
+import test_tabs { css, open_tab, wait }
+import ./browsing { open_with, pick, shown_pair }
+import ./helpers { over }
 
-test "every stage is drawn" with test_tabs { expect open_tab("/").count(css(".creature")) == 21 }
+with test_tabs
+
+test "choosing a pair stretches that part of the ruler" {
+  tab = open_tab("/")
+  chosen = each(1, 2)
+  expect tab.texts(css("#uncertainty")) == ["±23.1%"]
+  middle = if shown_pair(tab, chosen) == (0, 10) { 599 } else { 401 }
+  pick(tab, chosen)
+  expect (tab.attribute(css(".mark:nth-of-type(11)"), "style") else "").contains("{middle}px")
+  expect tab.texts(css("#uncertainty")) == ["±18.1%"]
+  expect tab.is_visible("Question 2 of 30")
+}
+
+test "the stage that's marked in red is one of the four shapes" {
+  tab = open_tab("/")
+  for turn in 0..8 {
+    (first, second) = (shown_pair(tab, 1), shown_pair(tab, 2))
+    expect [first.0, first.1, second.0, second.1].any(
+      stage => tab.count(css(".asking:nth-of-type({stage + 1})")) == 1
+    )
+    pick(tab, 1 + turn % 2)
+  }
+}
+
+test "a double click gives one answer" {
+  tab = open_tab("/")
+  tab.double_click("Pair 1 differs more")
+  wait(1s)
+  expect tab.is_visible("Question 2 of 30")
+}
+
+test "a number key answers as its button does" {
+  number = each(1, 2)
+  (keyed, clicked) = (open_tab("/"), open_tab("/", browser: "other"))
+  keyed.press("{number}")
+  pick(clicked, number)
+  expect keyed.is_visible("Question 2 of 30")
+  expect keyed.stored(:local, "answers") == clicked.stored(:local, "answers")
+}
+
+test "a reload asks the same question" {
+  tab = open_tab("/")
+  pick(tab, 1)
+  before = (shown_pair(tab, 1), shown_pair(tab, 2))
+  tab.reload()
+  expect tab.is_visible("Question 2 of 30") and (shown_pair(tab, 1), shown_pair(tab, 2)) == before
+}
+
+test "a contradiction is pointed out, and widens the uncertainty" {
+  tab = open_with([over((0, 10), (10, 20)), over((10, 20), (0, 10))])
+  expect tab.is_visible("Contradicts answer 1. It's kept, and the uncertainty has widened.")
+  expect tab.texts(css("#uncertainty"))[0] > "±18.1%"
+}
+
+test "saved answers that make no sense give a fresh start" {
+  tab = open_tab("/")
+  tab.store(:local, "answers", `{"answers":[{"more":{"from":9,"to":99},"less":{"from":0,"to":2}}]}`)
+  tab.reload()
+  expect tab.is_visible("Question 1 of 30")
+}

@@ -1,0 +1,28 @@
+// Steps and questions that the page tests share.
+import json
+import test_tabs { BrowserTab, css, open_tab, wait }
+import ./answers { Answer }
+
+pub fn open_with(answers: List<Answer>) -> BrowserTab {
+  tab = open_tab("/")
+  tab.store(:local, "answers", "\{\"answers\":{json.encode(answers)}}")
+  tab.reload()
+  tab
+}
+
+// The two stages that are drawn on a button.
+pub fn shown_pair(tab: BrowserTab, number: Int) -> (Int, Int) {
+  (
+    tick_in(tab, ".pair:nth-child({number}) svg:first-child") / 1000,
+    tick_in(tab, ".pair:nth-child({number}) svg:last-child") / 1000,
+  )
+}
+
+pub fn tick_in(tab: BrowserTab, selector: Str) -> Int {
+  tab.attribute(css(selector), "data-tick")?.to_int() else panic("no shape at {selector}")
+}
+
+pub fn pick(tab: BrowserTab, number: Int) {
+  tab.click("Pair {number} differs more")
+  wait(1s)
+}

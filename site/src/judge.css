@@ -1,0 +1,19 @@
+.progress { display: flex; align-items: center; gap: 0.75rem; color: var(--plain); white-space: nowrap; }
+progress { width: 9rem; }
+
+.pair { display: grid; grid-template-columns: 1fr; gap: 0.5rem; height: auto; cursor: pointer; }
+.shapes { display: grid; grid-template-columns: 1fr 1fr; gap: 0.5rem; }
+.prompt { color: var(--plain); text-align: center; }
+
+.feedback { min-height: 1.5em; color: var(--plain); text-align: center; }
+.feedback strong { color: var(--you); font-weight: 500; }
+
+@media (hover: hover) {
+  .pair:hover { border-color: var(--you); box-shadow: 0 0 0 1px var(--you); }
+}
+
+@media (prefers-reduced-motion: no-preference) {
+  .shapes { animation: appear 0.3s ease-out; }
+}
+
+@keyframes appear { from { opacity: 0; scale: 0.94; } }
