@@ -34,3 +34,4 @@ h3 { font-size: 1.25rem; }
 .heading { display: flex; flex-wrap: wrap; align-items: center; justify-content: space-between; gap: 0.25rem 1rem; }
 .halves { display: grid; grid-template-columns: repeat(auto-fit, minmax(min(19rem, 100%), 1fr)); gap: 0.8rem; }
 .plate { padding: 1rem; border: 1px solid var(--rule); border-radius: 14px; background: var(--plate); }
+.nothing-yet { justify-items: center; padding-block: 2rem; text-align: center; }

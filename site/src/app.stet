@@ -1,8 +1,11 @@
 import site
 import widgets/shortcuts { Command }
+import widgets/tabs
+import ./creature { Creature }
 import ./judge { Judge }
 import ./player
 import ./questions { Choice }
+import ./results { Results }
 
 const config = site.Config { base: "./" }
 
@@ -11,29 +14,65 @@ const choice_keys: List<Command<Choice>> = [
   Command { id: Choice.second, label: "Pair 2 differs more", keys: "2" },
 ]
 
+table Screen | label: Str {
+  judge      | "Judge"
+  halfway    | "Halfway"
+}
+
+var screen = Screen.judge
 var listener = shortcuts.Listener()
+
+fn show(chosen: Screen) {
+  @screen = chosen
+  Window.scroll_to("masthead")
+}
 
 // The pause keeps a double click from answering a question that hasn't been seen.
 action choose(choice: Choice) {
   skip if running
 
   player.choose(choice)
+  if player.answer_count == player.answers_in_round { show(:halfway) }
   await sleep(350ms)
 }
 
 fn press_key(event: KeyEvent) {
-  if event.repeat { return }
+  if event.repeat or @screen != :judge { return }
   if @listener.press(event, choice_keys) is some(choice) { choose(choice) }
 }
 
 view Page() {
   <main class="light" on.keydown={press_key(event)}>
-    <header class="masthead">
+    <header id="masthead" class="masthead">
       <h1>"Halfway to a Kettle"</h1>
       <p>
         "In an old Japanese tale, a tanuki turns into a teakettle. When is it halfway there? That depends on who's looking."
       </p>
     </header>
-    <div class="screen"><Judge on.choose={choose(value)}/></div>
+    <tabs.Tabs
+      id="screens"
+      aria-label="Screens"
+      items={Screen.all}
+      selected={@screen}
+      on.select={@screen = value}
+    >
+      view label(tab) { {tab.label} }
+    </tabs.Tabs>
+    <tabs.Panel id="screens" class="screen">
+      match @screen {
+        :judge => <Judge on.choose={choose(value)}/>
+        _ if player.answer_count == 0 => <NothingYet/>
+        :halfway => <Results/>
+      }
+    </tabs.Panel>
   </main>
+}
+
+view NothingYet() {
+  <section class="plate nothing-yet">
+    <div style.width="14rem"><Creature tick={0}/></div>
+    <h2>"Still all tanuki"</h2>
+    <p>"Your ruler is made from your answers, and there are none yet."</p>
+    <button class="primary" on.click={show(:judge)}>"Start judging"</button>
+  </section>
 }

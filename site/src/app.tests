@@ -1,5 +1,5 @@
 import test_tabs { css, open_tab, wait }
-import ./browsing { open_with, pick, shown_pair }
+import ./browsing { open_with, pick, play_as_tail_watcher, shown_pair, tick_in }
 import ./helpers { over }
 
 with test_tabs
@@ -61,4 +61,50 @@ test "saved answers that make no sense give a fresh start" {
   tab.store(:local, "answers", `{"answers":[{"more":{"from":9,"to":99},"less":{"from":0,"to":2}}]}`)
   tab.reload()
   expect tab.is_visible("Question 1 of 30")
+}
+
+test "with no answers there's no halfway, and a way back to the questions" {
+  tab = open_tab("/")
+  tab.click("Halfway")
+  tab.press("1")
+  tab.click("Start judging")
+  expect tab.is_visible("Question 1 of 30")
+}
+
+test "a round ends at the player's own halfway, and they can go on from there" {
+  set_time_limit(120s)
+  tab = open_tab("/")
+  play_as_tail_watcher(tab)
+  expect 4400 <= tick_in(tab, ".moon svg") <= 5600
+  expect tick_in(tab, ".bound:first-child svg") < 5000 < tick_in(tab, ".bound:last-child svg")
+  expect tick_in(tab, ".strip-you .middle svg") == tick_in(tab, ".moon svg")
+  expect tick_in(tab, ".strip-plain .middle svg") == 10_000
+  expect tab.texts(css("dd"))
+    == ["nearly done", "about half done", "not begun", "not begun", "not begun"]
+  tab.click("Judge")
+  expect tab.is_visible("Question 31. Stop whenever you like.")
+}
+
+test "the animation takes four seconds, and can be paused and scrubbed" {
+  tab = open_with([over((0, 10), (10, 20))])
+  tab.click("Halfway")
+  wait(2s)
+  tab.click("Pause")
+  wait(1s)
+  expect 9500 <= tick_in(tab, ".stages figure:last-child svg") <= 10_500
+
+  // That answer puts stage 10 at level 599.
+  tab.click("Play")
+  tab.type("Time", "599")
+  wait(1s)
+  expect tick_in(tab, ".stages figure:first-child svg") == 10_000
+  expect tick_in(tab, ".stages figure:last-child svg") == 11_980
+}
+
+test "nothing plays by itself for someone who wants less motion" {
+  tab = open_with([over((0, 10), (10, 20))])
+  tab.set_reduced_motion(true)
+  tab.click("Halfway")
+  wait(1s)
+  expect tab.is_visible("Play") and tick_in(tab, ".stages figure:first-child svg") == 0
 }

@@ -26,3 +26,14 @@ pub fn pick(tab: BrowserTab, number: Int) {
   tab.click("Pair {number} differs more")
   wait(1s)
 }
+
+// Plays a round as someone who sees each of the first five steps as three times as big as a later
+// one. That puts their halfway at stage 5.
+pub fn play_as_tail_watcher(tab: BrowserTab) {
+  for _ in 0..30 {
+    (first, second) = (shown_pair(tab, 1), shown_pair(tab, 2))
+    pick(tab, if seen_size(first) >= seen_size(second) { 1 } else { 2 })
+  }
+}
+
+fn seen_size(pair: (Int, Int)) -> Int { pair.1 - pair.0 + 2 * (min(pair.1, 5) - min(pair.0, 5)) }
