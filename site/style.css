@@ -17,10 +17,11 @@
   --plain: #75695a;
 }
 
-body { background: var(--paper); color: var(--ink); }
+:root, body, main { background: var(--paper); color: var(--ink); }
 
 main { max-width: 68rem; margin-inline: auto; padding: 1.25rem 1rem 3rem; }
 h1, h2, h3, p, figure { margin: 0; }
+h1, h2, h3 { font-family: var(--font-heading); overflow-wrap: anywhere; }
 h1 { font-size: clamp(1.9rem, 5vw, 2.6rem); }
 h2 { font-size: clamp(1.3rem, 3.5vw, 1.7rem); }
 h3 { font-size: 1.25rem; }

@@ -1,6 +1,8 @@
 import site
 import widgets/shortcuts { Command }
 import widgets/tabs
+import widgets/toasts
+import ./compare { Compare, Invitation }
 import ./creature { Creature }
 import ./judge { Judge }
 import ./player
@@ -17,6 +19,7 @@ const choice_keys: List<Command<Choice>> = [
 table Screen | label: Str {
   judge      | "Judge"
   halfway    | "Halfway"
+  friend     | "Friend"
 }
 
 var screen = Screen.judge
@@ -60,11 +63,16 @@ view Page() {
     </tabs.Tabs>
     <tabs.Panel id="screens" class="screen">
       match @screen {
-        :judge => <Judge on.choose={choose(value)}/>
+        :judge => {
+          <Invitation/>
+          <Judge on.choose={choose(value)}/>
+        }
         _ if player.answer_count == 0 => <NothingYet/>
-        :halfway => <Results/>
+        :halfway => <Results on.compare={show(:friend)} on.refine={show(:judge)}/>
+        :friend => <Compare/>
       }
     </tabs.Panel>
+    <toasts.ToastList/>
   </main>
 }
 

@@ -108,3 +108,47 @@ test "nothing plays by itself for someone who wants less motion" {
   wait(1s)
   expect tab.is_visible("Play") and tick_in(tab, ".stages figure:first-child svg") == 0
 }
+
+// One answer for the first half puts stages 8 and 9 at 491 and 547, so halfway is 8 + 9/56.
+test "a friend opens a copied link, answers, and sees both halfways" {
+  sender = open_with([over((0, 10), (10, 20))])
+  sender.click("Friend")
+  sender.type("Your name", "Aki & Bo")
+  sender.click("Copy link")
+  link = sender.value("Your link")
+  expect link.starts_with("http") and sender.copied() == link
+
+  tab = open_tab("/?{link.cut('?').1 else ""}", browser: "friend")
+  expect tab.has_text(css(".alert"), "Aki & Bo sent you a ruler.")
+  pick(tab, if shown_pair(tab, 1) == (10, 20) { 1 } else { 2 })
+  tab.click("Friend")
+  expect tab.texts(css("figcaption strong")) == ["You: stage 11.8", "Aki & Bo: stage 8.2"]
+  expect tick_in(tab, ".portrait-friend svg") == 8161
+  expect tick_in(tab, ".strip-friend .middle svg") == 8161
+  expect tab.is_visible("Your halfways are within each other's uncertainty")
+}
+
+test "a pasted link replaces the friend, but a bad one doesn't" {
+  tab = open_with([over((0, 10), (10, 20))])
+  tab.click("Friend")
+  tab.click("Compare with the tinker")
+  expect tab.is_visible("You see the kettle coming first")
+  tab.type("Their link", "hello")
+  tab.click("Compare")
+  expect tab.is_visible("That isn't a whole link to a ruler.")
+  expect tab.is_visible("The tinker: stage 13.5")
+
+  tab.type("Their link", tab.value("Your link"))
+  tab.click("Compare")
+  expect not tab.is_visible("That isn't a whole link to a ruler.")
+  tab.reload()
+  tab.click("Friend")
+  expect tab.texts(css("figcaption strong")) == ["You: stage 8.2", "Your friend: stage 8.2"]
+}
+
+test "a damaged link says so, and the questions still work" {
+  tab = open_tab("/?name=Aki&marks=0-50")
+  expect tab.has_text(css(".alert"), "damaged")
+  pick(tab, 1)
+  expect tab.is_visible("Question 2 of 30")
+}

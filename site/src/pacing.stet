@@ -32,3 +32,18 @@ pub fn Pacing.halfway_range(self) -> (Tick, Tick) {
   reach = @uncertainty().clamp(0, half)
   (@ruler.tick_at(half - reach), @ruler.tick_at(half + reach))
 }
+
+pub type Order = sooner | too_close | later
+
+// Two halfways are only called different if their ranges don't meet.
+pub fn Pacing.halfway_against(self, other: Pacing) -> Order {
+  own = @halfway_range()
+  others = other.halfway_range()
+  if own.1 < others.0 { :sooner } else if others.1 < own.0 { :later } else { :too_close }
+}
+
+// A made-up friend from the tale, who hardly notices a change until the face goes.
+pub fn Pacing.tinker() -> Pacing {
+  ruler = Ruler(List.filled_by(last_stage + 1, stage => 10 * stage + 2 * stage * stage))
+  Pacing { ..Pacing.original(), name: "The tinker", tint: :friend, ruler }
+}

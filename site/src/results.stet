@@ -6,7 +6,7 @@ import ./stages { Part, Tick, last_stage }
 import ./theater { Theater }
 import ./wording
 
-pub view Results() {
+pub view Results(on.compare, on.refine) {
   live yours = Pacing.yours(player.fitted)
 
   <section class="plate verdict">
@@ -18,6 +18,10 @@ pub view Results() {
     </div>
     <PartStates tick={@yours.ruler.halfway()}/>
     <Evidence/>
+    <div class="row">
+      <button class="primary" on.click={on.compare()}>"Compare with a friend"</button>
+      <button on.click={on.refine()}>"Keep judging"</button>
+    </div>
   </section>
   <Theater pacings={[@yours, Pacing.original()]}/>
 }

@@ -1,19 +1,18 @@
 // A ruler travels in a link, as its marks and its margins. The answers stay at home.
 import unicode
-import url { Param }
+import url
 import ./pacing { Pacing }
 import ./ruler { Ruler, full_length }
 import ./stages { last_stage }
 
 pub const longest_name = 30
 
+pub fn query_for(pacing: Pacing, name: Str) -> Href {
+  "?name={name}&marks={write_levels(pacing.ruler.marks)}&margins={write_levels(pacing.margins)}"
+}
+
 pub fn link_to(pacing: Pacing, name: Str, page_address: Str) -> Text {
-  query = url.build_query([
-    Param { name: "name", value: name },
-    Param { name: "marks", value: write_levels(pacing.ruler.marks) },
-    Param { name: "margins", value: write_levels(pacing.margins) },
-  ])
-  "{page_address.cut('#').0.cut('?').0}?{query}"
+  "{page_address.cut('#').0.cut('?').0}{query_for(pacing, name)}"
 }
 
 // Gives none for a link that's damaged, since a mended one would be nobody's ruler.
