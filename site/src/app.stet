@@ -1,9 +1,11 @@
 import site
+import widgets/dialog
 import widgets/shortcuts { Command }
 import widgets/tabs
 import widgets/toasts
 import ./compare { Compare, Invitation }
 import ./creature { Creature }
+import ./history { History }
 import ./judge { Judge }
 import ./player
 import ./questions { Choice }
@@ -20,6 +22,7 @@ table Screen | label: Str {
   judge      | "Judge"
   halfway    | "Halfway"
   friend     | "Friend"
+  answers    | "Answers"
 }
 
 var screen = Screen.judge
@@ -70,9 +73,11 @@ view Page() {
         _ if player.answer_count == 0 => <NothingYet/>
         :halfway => <Results on.compare={show(:friend)} on.refine={show(:judge)}/>
         :friend => <Compare/>
+        :answers => <History/>
       }
     </tabs.Panel>
     <toasts.ToastList/>
+    <dialog.ConfirmDialog/>
   </main>
 }
 

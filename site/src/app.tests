@@ -152,3 +152,50 @@ test "a damaged link says so, and the questions still work" {
   pick(tab, 1)
   expect tab.is_visible("Question 2 of 30")
 }
+
+test "both sides of a contradiction are listed" {
+  tab = open_with([over((0, 10), (10, 20)), over((10, 20), (0, 10))])
+  stated = tab.texts(css("#uncertainty"))[0]
+  tab.click("Answers")
+  expect tab.texts(css(".verdict")) == ["Fits", "Contradicts answer 1"]
+  expect tab.texts(css(".after")) == ["±18.1%", stated]
+  expect tick_in(tab, "tr:has(.danger) > :nth-child(2) svg:last-child") == 20_000
+  expect tick_in(tab, "tr:has(.danger) > :nth-child(3) svg:first-child") == 0
+}
+
+test "starting over asks first" {
+  tab = open_with([over((0, 10), (10, 20))])
+  tab.click("Answers")
+  tab.click("Start over")
+  tab.press("escape")
+  expect tab.count(css(".verdict")) == 1
+  tab.click("Start over")
+  tab.click("Erase")
+  tab.click("Start judging")
+  expect tab.is_visible("Question 1 of 30")
+}
+
+test "answers from two tabs are all kept" {
+  (one, other) = (open_tab("/"), open_tab("/"))
+  one.click("Pair 1 differs more")
+  pick(other, 2)
+  expect one.is_visible("Question 3 of 30") and other.is_visible("Question 3 of 30")
+}
+
+test "every screen fits a phone" {
+  set_time_limit(120s)
+  tab = open_with([over((0, 10), (10, 20))])
+  tab.resize(360, 800)
+  for control in ["Halfway", "Friend", "Compare with the tinker", "Answers", "Judge"] {
+    tab.click(control)
+    expect not tab.overflows_horizontally(css("html"))
+  }
+}
+
+test "random use never breaks the page" {
+  set_time_limit(120s)
+  tab = open_with([over((0, 10), (10, 20))])
+  tab.set_frame_rate(4)
+  tab.run_random_steps(60)
+  expect tab.count(css("h1")) == 1
+}

@@ -20,3 +20,5 @@ pub fn choose(choice: Choice) {
   answer = @question.answer(choice)
   @saved.change(it => it.answers.push(answer))
 }
+
+pub fn start_over() { @saved.set(Saved {}) }
