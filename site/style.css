@@ -26,7 +26,7 @@ h1 { font-size: clamp(1.9rem, 5vw, 2.6rem); }
 h2 { font-size: clamp(1.3rem, 3.5vw, 1.7rem); }
 h3 { font-size: 1.25rem; }
 
-.masthead { display: grid; gap: 0.25rem; margin-bottom: 0.75rem; }
+.masthead { display: grid; gap: 0.25rem; margin-bottom: 0.75rem; scroll-margin-top: 2rem; }
 .masthead p, .caption { color: var(--plain); }
 .caption { font-size: 0.875rem; }
 
@@ -34,5 +34,5 @@ h3 { font-size: 1.25rem; }
 .screen { padding-top: 1rem; }
 .heading { display: flex; flex-wrap: wrap; align-items: center; justify-content: space-between; gap: 0.25rem 1rem; }
 .halves { display: grid; grid-template-columns: repeat(auto-fit, minmax(min(19rem, 100%), 1fr)); gap: 0.8rem; }
-.plate { padding: 1rem; border: 1px solid var(--rule); border-radius: 14px; background: var(--plate); }
+.plate { --background: var(--plate); padding: 1rem; border: 1px solid var(--rule); border-radius: 14px; background: var(--plate); }
 .nothing-yet { justify-items: center; padding-block: 2rem; text-align: center; }

@@ -1,4 +1,3 @@
-import site
 import widgets/dialog
 import widgets/shortcuts { Command }
 import widgets/tabs
@@ -10,8 +9,6 @@ import ./judge { Judge }
 import ./player
 import ./questions { Choice }
 import ./results { Results }
-
-const config = site.Config { base: "./" }
 
 const choice_keys: List<Command<Choice>> = [
   Command { id: Choice.first, label: "Pair 1 differs more", keys: "1" },

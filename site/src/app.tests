@@ -125,7 +125,7 @@ test "a friend opens a copied link, answers, and sees both halfways" {
   expect tab.texts(css("figcaption strong")) == ["You: stage 11.8", "Aki & Bo: stage 8.2"]
   expect tick_in(tab, ".portrait-friend svg") == 8161
   expect tick_in(tab, ".strip-friend .middle svg") == 8161
-  expect tab.is_visible("Your halfways are within each other's uncertainty")
+  expect tab.is_visible("Your halfways can't be told apart yet")
 }
 
 test "a pasted link replaces the friend, but a bad one doesn't" {

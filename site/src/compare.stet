@@ -15,7 +15,7 @@ live yours = Pacing.yours(player.fitted)
 pub view Invitation() {
   if @friend is some(friend) {
     <p class="alert">
-      "{friend.name} sent you a ruler. Make your own here, then see both under Friend."
+      "{friend.name} sent you a ruler. Under Friend, it goes beside the one that you make here."
     </p>
   } else if router.query("marks") is not none {
     <p class="alert warning">
@@ -39,7 +39,7 @@ fn headline(order: Order, name: Str) -> Text {
   match order {
     :sooner => "You see the kettle coming first"
     :later => "{name} sees the kettle coming first"
-    :too_close => "Your halfways are within each other's uncertainty"
+    :too_close => "Your halfways can't be told apart yet"
   }
 }
 
@@ -50,7 +50,9 @@ view Portrait(pacing: Pacing) {
     <div class="disc"><Creature tick={pacing.ruler.halfway()}/></div>
     <figcaption>
       <strong>"{pacing.name}: stage {wording.stage(pacing.ruler.halfway())}"</strong>
-      <p class="caption">"Between {wording.stage(@range.0)} and {wording.stage(@range.1)}"</p>
+      if @range.0 < @range.1 {
+        <p class="caption">"Between {wording.stage(@range.0)} and {wording.stage(@range.1)}"</p>
+      }
     </figcaption>
   </figure>
 }

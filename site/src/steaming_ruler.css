@@ -9,3 +9,10 @@ text { font: 18px var(--font-heading); text-anchor: middle; }
 @media (prefers-reduced-motion: no-preference) {
   .mark, .steam { transition: translate 0.5s, d 0.5s, stroke 0.5s; }
 }
+
+@media (max-width: 40rem) {
+  .bench { grid-template-columns: 1fr 4fr 1fr; }
+  svg { grid-area: 1 / 1 / 2 / 4; }
+  .bench > :global(svg:last-child) { grid-column: 3; }
+  text { font-size: 30px; translate: 0 4px; }
+}
