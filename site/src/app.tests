@@ -56,6 +56,19 @@ test "a contradiction is pointed out, and widens the uncertainty" {
   expect tab.texts(css("#uncertainty"))[0] > "±18.1%"
 }
 
+// Answer 14 puts 0-6 over 16-20, and answer 12 puts 16-19 over 5-10, so 0-5 is longer than 6-10.
+test "an answer that no ruler could agree with is pointed out, and widens the uncertainty" {
+  tab = open_tab("/")
+  for number in [2, 2, 2, 2, 1, 2, 1, 2, 1, 2, 2, 1, 2, 2] { pick(tab, number) }
+  expect tab.texts(css("#uncertainty")) == ["±8.6%"]
+  expect (shown_pair(tab, 2), shown_pair(tab, 1)) == ((6, 10), (0, 5))
+  pick(tab, 2)
+  expect tab.is_visible(
+    "Contradicts earlier answers taken together. It's kept, and the uncertainty has widened."
+  )
+  expect tab.texts(css("#uncertainty")) == ["±8.8%"]
+}
+
 test "saved answers that make no sense give a fresh start" {
   tab = open_tab("/")
   tab.store(:local, "answers", `{"answers":[{"more":{"from":9,"to":99},"less":{"from":0,"to":2}}]}`)

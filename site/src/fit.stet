@@ -1,6 +1,7 @@
 // A fit is a player's answers, the ruler that they make, and how uncertain that is.
 //
 // The statistics in belief.stet only propose numbers. The rules here hold whatever those are.
+import ./agreement { Agreement }
 import ./answers { Answer }
 import ./belief { Belief, Estimate }
 import ./ruler { Level, Ruler, full_length }
@@ -12,10 +13,18 @@ const deviations_in_margin = 1.645
 // A contradiction adds at least this much to a margin, which is enough to show on the page.
 const least_widening = 2
 
-pub type Verdict = fits | reverses(index: Int) | closes_circle | defies_ruler
+pub type Verdict = fits | reverses(index: Int) | closes_circle | leaves_no_ruler | defies_ruler
+
+// An answer stands unless it's inconsistent with earlier ones. One that only defies the ruler may
+// yet be right, so later answers are held to it.
+pub fn Verdict.stands(self) -> Bool { self is :fits | :defies_ruler }
 
 // `uncertainty` is what was stated once this answer was in.
 pub data Entry { answer: Answer, verdict: Verdict, uncertainty: Int }
+
+pub spec fn standing(entries: [Entry]) -> [Answer] {
+  entries.filter(entry => entry.verdict.stands()).map(entry => entry.answer)
+}
 
 pub type Fit {
   pub readonly entries: List<Entry>,
@@ -23,7 +32,9 @@ pub type Fit {
   // How far each stage's mark may be off, either way.
   pub readonly margins: List<Int>,
   pub readonly belief: Belief,
+  agreement: Agreement,
 }
+  claim @agreement.answers == standing(@entries)
   claim @margins.size == last_stage + 1
   claim @margins[0] == 0 and @margins[last_stage] == 0
   claim every stage in 1..last_stage { @margins[stage] > 0 }
@@ -33,7 +44,7 @@ pub fn Fit.new() -> Fit {
 
   belief = Belief()
   margins = margins_of(belief.estimate(), List.filled(last_stage + 1, 1))
-  Fit { entries: [], ruler: Ruler.even(), margins, belief }
+  Fit { entries: [], ruler: Ruler.even(), margins, belief, agreement: Agreement() }
 }
 
 pub fn Fit.of(answers: [Answer]) -> Fit {
@@ -70,6 +81,7 @@ pub fn Fit.verdict_on(self, answer: Answer) -> Verdict {
   }
 
   if answer.closes_circle(@entries.map(entry => entry.answer)) { return :closes_circle }
+  if @agreement.joined_by(answer) is none { return :leaves_no_ruler }
   shortfall = answer.less.length_on(@ruler) - answer.more.length_on(@ruler)
   if not @entries.is_empty() and shortfall > @uncertainty() { :defies_ruler } else { :fits }
 }
@@ -94,6 +106,10 @@ pub fn Fit.record(edit self, answer: Answer) {
   verdict = @verdict_on(answer)
   is_contradictory = verdict != :fits
   floors = @margins.map(margin => if is_contradictory { margin + least_widening } else { 1 })
+
+  if verdict.stands() {
+    @agreement = @agreement.joined_by(answer) else panic("an answer that stands can join")
+  }
 
   @belief.learn(answer, is_contradictory)
   estimate = @belief.estimate()

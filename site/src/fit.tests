@@ -28,6 +28,20 @@ test "each kind of contradiction is named" {
   expect fit.verdict_on(over((0, 4), (12, 16))) == :fits
 }
 
+test "an answer that leaves no ruler is a contradiction, even by way of one that defied the ruler" {
+  var fit = Fit.of([over((0, 10), (10, 20)), over((5, 10), (0, 4)), over((10, 15), (15, 20))])
+  fit.record(over((16, 19), (5, 10)))
+  fit.record(over((0, 6), (16, 20)))
+  expect fit.entries[3..].map(entry => entry.verdict) == [:defies_ruler, :fits]
+  expect fit.verdict_on(over((6, 10), (0, 5))) == :leaves_no_ruler
+  expect fit.verdict_on(over((0, 5), (6, 10))) == :fits
+}
+
+test "one contradiction doesn't make every later answer another" {
+  answer = over((0, 10), (10, 20))
+  expect Fit.of([answer, answer.reversed()]).verdict_on(over((0, 5), (5, 10))) == :fits
+}
+
 test "a contradictory answer still moves the ruler" {
   answer = over((0, 10), (10, 20))
   torn = Fit.of([answer, answer.reversed()])

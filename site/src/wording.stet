@@ -11,6 +11,7 @@ pub fn verdict(verdict: Verdict) -> Text {
     :fits => "Fits"
     :reverses(index) => "Contradicts answer {index + 1}"
     :closes_circle => "Contradicts a chain of earlier answers"
+    :leaves_no_ruler => "Contradicts earlier answers taken together"
     :defies_ruler => "Contradicts the ruler so far"
   }
 }
