@@ -3,6 +3,8 @@ import json { Json }
 import ./ruler { Ruler }
 import ./stages { Stage }
 
+part proofs/answers
+
 pub data Pair { from: Stage, to: Stage } where from < to
 pub Pair is Json
 
@@ -35,18 +37,60 @@ pub proof fn no_ruler_fits_a_reversal(later: Answer, earlier: Answer, ruler: Rul
     or earlier.more.length_on(ruler) <= earlier.less.length_on(ruler)
 }
 
+// Whether a chain of this many answers puts `from` over `to`. Each one's chosen pair lies inside
+// the pair that the one before it passed over.
+pub spec fn is_chained(answers: [Answer], from: Pair, to: Pair, links: Int) -> Bool {
+  decreases max(links, 0)
+
+  if links <= 0 { return from.covers(to) }
+  any last in answers {
+    last.less.covers(to) and is_chained(answers, from, last.more, links - 1)
+  }
+}
+
+pub spec data Chain { links: Int }
+
+pub spec fn has_chain(answers: [Answer], from: Pair, to: Pair) -> Bool {
+  any chain: Chain { is_chained(answers, from, to, chain.links) }
+}
+
 // Whether the earlier answers make a chain that says the opposite, as "A over B" and "B over C" do
 // for "C over A".
 pub fn Answer.closes_circle(self, earlier: [Answer]) -> Bool {
+  claim result == has_chain(earlier, @less, @more)
+
   var reached = Set<Pair>()
   var to_follow: List<Pair> = [@less]
   while to_follow.pop() is some(pair) {
-    for link in earlier {
+    invariant every it in to_follow { it == @less or reached.has(it) }
+    invariant every it in reached { has_chain(earlier, @less, it) and not it.covers(@more) }
+    invariant to_follow.has(@less) or is_followed(@less, earlier, reached)
+    invariant every it in reached { to_follow.has(it) or is_followed(it, earlier, reached) }
+
+    for at, link in earlier {
+      invariant every it in to_follow { it == @less or reached.has(it) }
+      invariant every it in reached { has_chain(earlier, @less, it) and not it.covers(@more) }
+      invariant pair == @less or to_follow.has(@less) or is_followed(@less, earlier, reached)
+      invariant every it in reached {
+        it == pair or to_follow.has(it) or is_followed(it, earlier, reached)
+      }
+
+      invariant is_followed(pair, earlier[..at], reached)
+
       if not pair.covers(link.more) or reached.has(link.less) { continue }
-      if link.less.covers(@more) { return true }
+      proof chain_grows(earlier, @less, pair, link, link.less)
+      if link.less.covers(@more) {
+        proof chain_grows(earlier, @less, pair, link, @more)
+        return true
+      }
+
       reached.add(link.less)
       to_follow.push(link.less)
     }
+  }
+
+  prove every chain: Chain { not is_chained(earlier, @less, @more, chain.links) } by {
+    chain_ends_inside(earlier, @less, @more, chain.links, reached)
   }
 
   false

@@ -176,6 +176,19 @@ test "both sides of a contradiction are listed" {
   expect tick_in(tab, "tr:has(.danger) > :nth-child(3) svg:first-child") == 0
 }
 
+test "each verdict is listed, and a reversal names the latest answer that it reverses" {
+  tab = open_with([
+    over((0, 4), (6, 10)), over((6, 10), (12, 16)), over((6, 10), (12, 16)), over((0, 4), (12, 16)),
+    over((12, 16), (6, 10)), over((0, 3), (3, 6)), over((3, 6), (17, 20)), over((17, 20), (0, 3)),
+    over((10, 11), (11, 20)),
+  ])
+  tab.click("Answers")
+  expect tab.texts(css(".verdict")) == [
+    "Fits", "Fits", "Fits", "Fits", "Contradicts answer 3", "Fits", "Fits",
+    "Contradicts a chain of earlier answers", "Contradicts the ruler so far",
+  ]
+}
+
 test "starting over asks first" {
   tab = open_with([over((0, 10), (10, 20))])
   tab.click("Answers")

@@ -2,9 +2,10 @@
 //
 // The statistics in belief.stet only propose numbers. The rules here hold whatever those are.
 import ./agreement { Agreement }
-import ./answers { Answer }
+import ./answers { Answer, has_chain }
 import ./belief { Belief, Estimate }
 import ./ruler { Level, Ruler, full_length }
+import ./spacing { are_consistent, fewer_are_consistent, reversals_and_circles_are_inconsistent }
 import ./stages { Stage, last_stage }
 
 // A margin of this many standard deviations holds the true place nine times in ten.
@@ -22,6 +23,8 @@ pub fn Verdict.stands(self) -> Bool { self is :fits | :defies_ruler }
 // `uncertainty` is what was stated once this answer was in.
 pub data Entry { answer: Answer, verdict: Verdict, uncertainty: Int }
 
+pub spec fn answers_in(entries: [Entry]) -> [Answer] { entries.map(entry => entry.answer) }
+
 pub spec fn standing(entries: [Entry]) -> [Answer] {
   entries.filter(entry => entry.verdict.stands()).map(entry => entry.answer)
 }
@@ -35,6 +38,13 @@ pub type Fit {
   agreement: Agreement,
 }
   claim @agreement.answers == standing(@entries)
+  // Every answer stands if some ruler could agree with them all, and otherwise one of them doesn't.
+  claim are_consistent(answers_in(@entries)) == @entries.all(entry => entry.verdict.stands())
+  // The list of answers ends at today's uncertainty, and shows a rise at every contradiction.
+  claim if @entries.last() is some(last) { last.uncertainty == @margins.max() }
+  claim every i in 1..@entries.size {
+    if @entries[i].verdict != :fits { @entries[i].uncertainty > @entries[i - 1].uncertainty }
+  }
   claim @margins.size == last_stage + 1
   claim @margins[0] == 0 and @margins[last_stage] == 0
   claim every stage in 1..last_stage { @margins[stage] > 0 }
@@ -68,14 +78,41 @@ pub fn Fit.least_certain_stage(self) -> Stage {
 }
 
 // The uncertainty that the page states for the whole ruler is its widest margin.
-pub fn Fit.uncertainty(self) -> Int { @margins[@least_certain_stage()] }
+pub fn Fit.uncertainty(self) -> Int {
+  claim result == @margins.max()
+
+  @margins[@least_certain_stage()]
+}
 
 pub fn Fit.contradictions(self) -> Int { @entries.count(entry => entry.verdict != :fits) }
 
 // Says whether an answer contradicts the earlier ones, singly or all together.
 pub fn Fit.verdict_on(self, answer: Answer) -> Verdict {
-  claim (result is :reverses(_)) == any entry in @entries { answer.reverses(entry.answer) }
+  spec is_reversal = any entry in @entries { answer.reverses(entry.answer) }
+  spec is_circle = has_chain(answers_in(@entries), answer.less, answer.more)
+  spec leaves_ruler = are_consistent(standing(@entries) + [answer])
+  spec is_defiant = @entries.size > 0
+    and answer.less.length_on(@ruler) - answer.more.length_on(@ruler) > @uncertainty()
 
+  // The verdict is the first of these that applies, and an answer fits if none does.
+  claim (result is :reverses(_)) == is_reversal
+  claim (result == :closes_circle) == (not is_reversal and is_circle)
+  claim (result == :leaves_no_ruler) == not (is_reversal or is_circle or leaves_ruler)
+  claim (result == :defies_ruler)
+    == (not (is_reversal or is_circle) and leaves_ruler and is_defiant)
+
+  // The answer that's named is the latest one that's reversed.
+  claim if result is :reverses(index) {
+    0 <= index < @entries.size
+      and answer.reverses(@entries[index].answer)
+      and every later in index + 1..@entries.size { not answer.reverses(@entries[later].answer) }
+  }
+
+  // Someone who answers by any one ruler is never told that they've contradicted themselves.
+  claim if are_consistent(answers_in(@entries) + [answer]) { result.stands() }
+
+  proof reversals_and_circles_are_inconsistent(answers_in(@entries), answer)
+  proof fewer_are_consistent(standing(@entries) + [answer], answers_in(@entries) + [answer])
   if @entries.find_last_where(entry => answer.reverses(entry.answer)) is some(index) {
     return :reverses(index)
   }
@@ -103,6 +140,11 @@ pub fn Fit.record(edit self, answer: Answer) {
     @uncertainty() > old @uncertainty()
   }
 
+  // Nor for giving the first answer that leaves no ruler.
+  claim if are_consistent(answers_in(old @entries)) and not are_consistent(answers_in(@entries)) {
+    @uncertainty() > old @uncertainty()
+  }
+
   verdict = @verdict_on(answer)
   is_contradictory = verdict != :fits
   floors = @margins.map(margin => if is_contradictory { margin + least_widening } else { 1 })
@@ -115,7 +157,22 @@ pub fn Fit.record(edit self, answer: Answer) {
   estimate = @belief.estimate()
   @ruler = Ruler(estimate.places.map(to_level))
   @margins = margins_of(estimate, floors)
-  @entries.push(Entry { answer, verdict, uncertainty: @uncertainty() })
+  uncertainty = @margins.max() else panic("every stage has a margin")
+  entry = Entry { answer, verdict, uncertainty }
+  proof standing_grows(@entries, entry)
+  prove answers_in(@entries + [entry]) == answers_in(@entries) + [answer]
+  proof fewer_are_consistent(answers_in(@entries), answers_in(@entries) + [answer])
+  @entries.push(entry)
+}
+
+proof fn standing_grows(entries: [Entry], entry: Entry) {
+  claim standing(entries + [entry])
+    == standing(entries) + if entry.verdict.stands() { [entry.answer] } else { [] }
+}
+
+// However many contradictions there have been, some ruler could agree with all that's called a fit.
+pub proof fn fitting_answers_are_consistent(fit: Fit) {
+  claim are_consistent(answers_in(fit.entries.filter(entry => entry.verdict == :fits)))
 }
 
 // The ends are fixed, and each other stage gets the estimate's margin or its floor, if that's

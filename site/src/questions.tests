@@ -104,3 +104,12 @@ test "guessing is caught, and gets much wider margins" {
   expect guessing.contradictions >= 6.0
   expect guessing.uncertainty >= 85
 }
+
+// Close calls are the hardest case for the search, which would panic here if it went wrong.
+test "long rounds of close calls are settled, and some of them leave no ruler" {
+  set_time_limit(120s)
+  var rng = random.new(3)
+  noise = each(30.0, 100.0, 1_000_000.0)
+  fit = play(random_eye(edit rng), noise, 200, edit rng)
+  expect fit.entries.any(entry => entry.verdict == :leaves_no_ruler)
+}
