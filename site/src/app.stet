@@ -62,6 +62,12 @@ view Page() {
       view label(tab) { {tab.label} }
     </tabs.Tabs>
     <tabs.Panel id="screens" class="screen">
+      if player.has_damage {
+        <p class="alert warning">
+          "Some of what was saved here couldn't be read. That's set aside until you start over, "
+          "and your ruler is made from the answers that could."
+        </p>
+      }
       match @screen {
         :judge => {
           <Invitation/>

@@ -1,6 +1,7 @@
 import test_tabs { css, open_tab, wait }
-import ./browsing { open_with, pick, play_as_tail_watcher, shown_pair, tick_in }
+import ./browsing { open_with, pick, play_as_tail_watcher, saved_in, shown_pair, tick_in }
 import ./helpers { over }
+import ./saved { Saved }
 
 with test_tabs
 
@@ -69,11 +70,33 @@ test "an answer that no ruler could agree with is pointed out, and widens the un
   expect tab.texts(css("#uncertainty")) == ["±8.8%"]
 }
 
-test "saved answers that make no sense give a fresh start" {
+test "an unreadable answer is pointed out, and the next click keeps it and the others" {
+  text = """
+    \{"answers":[\{"more":\{"from":0,"to":10},"less":\{"from":10,"to":20}},
+    \{"more":\{"from":9,"to":99},"less":\{"from":0,"to":2}},
+    \{"more":\{"from":5,"to":10},"less":\{"from":0,"to":4}}]}
+    """
+  tab = open_tab("/")
+  tab.store(:local, "answers", text)
+  tab.reload()
+  expect tab.is_visible("Question 3 of 30") and tab.has_text(css(".alert"), "couldn't be read")
+  pick(tab, 1)
+  tab.reload()
+  expect tab.is_visible("Question 4 of 30") and tab.has_text(css(".alert"), "couldn't be read")
+  expect saved_in(tab).answers[..2] == [over((0, 10), (10, 20)), over((5, 10), (0, 4))]
+  expect saved_in(tab).damaged == [text]
+
+  tab.click("Answers")
+  tab.click("Start over")
+  tab.click("Erase")
+  expect tab.count(css(".alert")) == 0 and saved_in(tab) == Saved()
+}
+
+test "saved answers that make no sense give a fresh start, and the page says why" {
   tab = open_tab("/")
   tab.store(:local, "answers", `{"answers":[{"more":{"from":9,"to":99},"less":{"from":0,"to":2}}]}`)
   tab.reload()
-  expect tab.is_visible("Question 1 of 30")
+  expect tab.is_visible("Question 1 of 30") and tab.has_text(css(".alert"), "couldn't be read")
 }
 
 test "with no answers there's no halfway, and a way back to the questions" {

@@ -2,12 +2,18 @@
 import json
 import test_tabs { BrowserTab, css, open_tab, wait }
 import ./answers { Answer }
+import ./saved { Saved }
 
 pub fn open_with(answers: List<Answer>) -> BrowserTab {
   tab = open_tab("/")
   tab.store(:local, "answers", "\{\"answers\":{json.encode(answers)}}")
   tab.reload()
   tab
+}
+
+pub fn saved_in(tab: BrowserTab) -> Saved {
+  json.try_decode<Saved>(tab.stored(:local, "answers") else "")
+    else panic("nothing readable is saved")
 }
 
 // The two stages that are drawn on a button.

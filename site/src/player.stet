@@ -1,24 +1,21 @@
 // The player's answers, which are all that's saved, and what follows from them.
-import json { Json }
 import storage
-import ./answers { Answer }
 import ./fit { Fit }
 import ./questions { Choice, next_question }
+import ./saved { Saved }
 
 pub const answers_in_round = 30
 
-data Saved { answers: List<Answer> = [] }
-Saved is Json
+live slot = storage.slot("answers", Saved(), from_text: saved.read)
 
-live saved = storage.slot("answers", Saved {})
-
-pub live fitted = Fit.of(@saved.value.answers)
+pub live fitted = Fit.of(@slot.value.answers)
 pub live question = next_question(@fitted)
-pub live answer_count = @saved.value.answers.size
+pub live answer_count = @slot.value.answers.size
+pub live has_damage = not @slot.value.damaged.is_empty()
 
 pub fn choose(choice: Choice) {
   answer = @question.answer(choice)
-  @saved.change(it => it.answers.push(answer))
+  @slot.change(it => it.add(answer))
 }
 
-pub fn start_over() { @saved.set(Saved {}) }
+pub fn start_over() { @slot.set(Saved()) }

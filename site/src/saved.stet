@@ -1,0 +1,52 @@
+// What's saved in the browser, and how it's read back.
+import json { Json }
+import ./answers { Answer }
+
+// `damaged` holds any saved text that couldn't be read in full, so that saving doesn't destroy it.
+pub type Saved { pub readonly answers: List<Answer> = [], pub readonly damaged: List<Text> = [] }
+  claim every method {
+    (old @answers).is_prefix_of(@answers) and @damaged == old @damaged
+  }
+
+pub Saved is Json
+
+pub fn Saved.new() -> Saved {
+  claim result.answers.is_empty() and result.damaged.is_empty()
+
+  Saved {}
+}
+
+pub fn Saved.add(edit self, answer: Answer) {
+  claim @answers == old @answers + [answer]
+
+  @answers.push(answer)
+}
+
+// It never gives none, on which a slot would start afresh.
+pub fn read(text: Str) -> Saved? {
+  // Whatever was written reads back the same.
+  claim every written: Saved {
+    if json.spells(text, written) { result == written }
+  }
+
+  // Any other text is either understood or kept whole.
+  claim result is some(saved)
+    and (json.means_strictly(json.unmarked(text), saved) or saved.damaged == [text])
+
+  json.decode_strict<Saved>(text) catch _ {
+    Saved { answers: answers_within(text), damaged: [text] }
+  }
+}
+
+// Tries each matching pair of braces, so that damage elsewhere can't hide an answer that's whole.
+fn answers_within(text: Str) -> List<Answer> {
+  var answers = List<Answer>(), openings = List<Int>()
+  for at, byte in text.bytes {
+    if byte == '{' { openings.push(at) }
+    if byte == '}' and openings.pop() is some(start) {
+      if json.try_decode<Answer>(text[start..at + 1]) is some(answer) { answers.push(answer) }
+    }
+  }
+
+  answers
+}
