@@ -9,6 +9,13 @@ import ./judge { Judge }
 import ./player
 import ./questions { Choice }
 import ./results { Results }
+import ./saved { Saved }
+
+// On every screen, what's saved only changes after an answer is added, or once the player has
+// agreed to erase it. That `player.choose` saves the list that it added to is only tested.
+claim never uses Storage.set except [player.choose, player.start_over]
+claim before player.start_over() { dialog.confirm returned true }
+claim before Storage.set(_, _, _) { Saved.add called or dialog.confirm returned true }
 
 const choice_keys: List<Command<Choice>> = [
   Command { id: Choice.first, label: "Pair 1 differs more", keys: "1" },

@@ -1,4 +1,6 @@
+import random
 import test_tabs { css, open_tab, wait }
+import ./answers { Answer }
 import ./browsing { open_with, pick, play_as_tail_watcher, saved_in, shown_pair, tick_in }
 import ./helpers { over }
 import ./saved { Saved }
@@ -229,6 +231,56 @@ test "answers from two tabs are all kept" {
   one.click("Pair 1 differs more")
   pick(other, 2)
   expect one.is_visible("Question 3 of 30") and other.is_visible("Question 3 of 30")
+}
+
+type Step = choose_first | choose_second | reload | visit_friend | keep_answers | erase_answers
+
+test "whatever two tabs do, what's saved is each answer since the last erasure" {
+  set_time_limit(120s)
+  var rng = random.new(each(1..=4))
+  var steps = Step.all.flat_map(step => [(false, step), (true, step)])
+  rng.shuffle(edit steps)
+
+  var model: List<Answer> = [over((0, 10), (10, 20))]
+  (one, other) = (open_with(model), open_tab("/"))
+  for (is_other, step) in steps {
+    tab = if is_other { other } else { one }
+    match step {
+      :choose_first | :choose_second => {
+        number = if step == :choose_first { 1 } else { 2 }
+        model.push(over(shown_pair(tab, number), shown_pair(tab, 3 - number)))
+        pick(tab, number)
+      }
+      :reload => tab.reload()
+      _ if model.is_empty() => continue
+      :visit_friend => {
+        tab.click("Friend")
+        tab.click("Compare with the tinker")
+        tab.press("1")
+      }
+      :keep_answers | :erase_answers => {
+        tab.click("Answers")
+        tab.click("Start over")
+        tab.click(if step == :erase_answers { "Erase" } else { "Cancel" })
+        if step == :erase_answers { model.clear() }
+      }
+    }
+
+    tab.click("Judge")
+    expect saved_in(tab).answers == model
+    expect [one, other].all(it => it.is_visible("Question {model.size + 1} of 30"))
+  }
+}
+
+test "a full browser says that it couldn't save, and catches up once there's room" {
+  tab = open_with([over((0, 10), (10, 20))])
+  tab.set_storage_full(true)
+  pick(tab, 1)
+  expect tab.has_text(css("body"), "couldn't be saved")
+  expect saved_in(tab).answers == [over((0, 10), (10, 20))]
+  tab.set_storage_full(false)
+  pick(tab, 1)
+  expect saved_in(tab).answers.size == 3
 }
 
 test "every screen fits a phone" {

@@ -25,6 +25,9 @@ pub data Question { first: Pair, second: Pair }
 pub fn Question.shows(self, stage: Int) -> Bool { @first.shows(stage) or @second.shows(stage) }
 
 pub fn Question.answer(self, choice: Choice) -> Answer {
+  claim (result.more, result.less)
+    == if choice == :first { (@first, @second) } else { (@second, @first) }
+
   match choice {
     :first => Answer { more: @first, less: @second }
     :second => Answer { more: @second, less: @first }
