@@ -15,9 +15,33 @@ pub type Ruler { pub readonly marks: List<Level> }
     every earlier in 0..later { @marks[earlier] < @marks[later] }
   }
 
+pub spec fn are_marks(levels: [Int]) -> Bool {
+  levels.size == last_stage + 1
+    and levels[0] == 0
+    and levels[last_stage] == full_length
+    and every step in 0..last_stage { levels[step] < levels[step + 1] }
+}
+
 // Puts each mark where it's wanted, unless that would break the order or move an end.
 pub fn Ruler.new(wanted: [Int]) -> Ruler {
   require wanted.size == last_stage + 1
+
+  // Marks that would already make a ruler are kept exactly.
+  claim if are_marks(wanted) { result.marks == wanted }
+
+  // Any one mark is kept if it comes after the last one, and leaves room for those that follow.
+  claim every stage in 1..last_stage {
+    if result.marks[stage - 1] < wanted[stage] <= full_length - (last_stage - stage) {
+      result.marks[stage] == wanted[stage]
+    }
+  }
+
+  // Rounding can make neighbors tie. Parting them moves no mark by as much as 2% of the ruler.
+  claim if 0 <= wanted[0]
+      and wanted[last_stage] <= full_length
+      and every step in 0..last_stage { wanted[step] <= wanted[step + 1] } {
+    every stage in 1..last_stage { (result.marks[stage] - wanted[stage]).abs() < 20 }
+  }
 
   var marks: List<Level> = [0]
   for stage in 1..last_stage {
@@ -31,11 +55,23 @@ pub fn Ruler.new(wanted: [Int]) -> Ruler {
 
 // The blend's own timing, in which every stage counts the same.
 pub fn Ruler.even() -> Ruler {
+  claim every stage in 0..=last_stage { result.marks[stage] == 50 * stage }
+
   Ruler(List.filled_by(last_stage + 1, stage => stage * full_length / last_stage))
 }
 
 // How far along a place in the blend looks. Between two marks, the ruler is a straight line.
 pub fn Ruler.level_at(self, tick: Tick) -> Int {
+  claim every stage in 0..=last_stage {
+    if tick == stage * ticks_per_stage { result == @marks[stage] }
+  }
+
+  claim every stage in 0..last_stage {
+    if stage * ticks_per_stage < tick < (stage + 1) * ticks_per_stage {
+      @marks[stage] <= result < @marks[stage + 1]
+    }
+  }
+
   if tick == last_tick { return full_length }
   stage = tick / ticks_per_stage
   gap = @marks[stage + 1] - @marks[stage]
