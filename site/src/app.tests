@@ -166,6 +166,32 @@ test "a friend opens a copied link, answers, and sees both halfways" {
   expect tab.is_visible("Your halfways can't be told apart yet")
 }
 
+test "two friends who swap links are told the same thing, and shown the same ranges" {
+  aki = open_with(List.filled(10, over((0, 4), (8, 20))))
+  bo = open_with(List.filled(10, over((16, 20), (0, 12))), browser: "other")
+  for (tab, name) in [(aki, "Aki"), (bo, "Bo")] {
+    tab.click("Friend")
+    tab.type("Your name", name)
+  }
+
+  for (tab, friend) in [(aki, bo), (bo, aki)] {
+    tab.type("Their link", friend.value("Your link"))
+    tab.click("Compare")
+  }
+
+  expect aki.is_visible("You see the kettle coming first")
+  expect bo.is_visible("Aki sees the kettle coming first")
+  ranges = aki.texts(css("figcaption .caption"))
+  expect ranges.size == 2 and ranges[0] != ranges[1]
+  expect bo.texts(css("figcaption .caption")) == ranges.reversed()
+
+  // The range is the one that's shown under Halfway.
+  aki.click("Halfway")
+  bounds = aki.texts(css(".bound figcaption"))
+  expect ranges[0]
+    == "{bounds[0].replace("As early as", "Between")} {bounds[1].replace("As late as", "and")}"
+}
+
 test "a pasted link replaces the friend, but a bad one doesn't" {
   tab = open_with([over((0, 10), (10, 20))])
   tab.click("Friend")

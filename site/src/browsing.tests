@@ -4,8 +4,8 @@ import test_tabs { BrowserTab, css, open_tab, wait }
 import ./answers { Answer }
 import ./saved { Saved }
 
-pub fn open_with(answers: List<Answer>) -> BrowserTab {
-  tab = open_tab("/")
+pub fn open_with(answers: List<Answer>, browser: Str = "tab") -> BrowserTab {
+  tab = open_tab("/", browser: browser)
   tab.store(:local, "answers", "\{\"answers\":{json.encode(answers)}}")
   tab.reload()
   tab

@@ -1,8 +1,9 @@
 // A ruler travels in a link, as its marks and its margins. The answers stay at home.
 import unicode
 import url
+import ./fit { Fit }
 import ./pacing { Pacing }
-import ./ruler { Ruler, full_length }
+import ./ruler { Ruler, are_marks, full_length }
 import ./stages { last_stage }
 
 pub const longest_name = 30
@@ -18,18 +19,60 @@ pub fn link_to(pacing: Pacing, name: Str, page_address: Str) -> Text {
 // Gives none for a link that's damaged, since a mended one would be nobody's ruler.
 pub fn read_link(link: Str) -> Pacing? {
   query = try link.trim().cut('#').0.cut('?').1
-  marks = try read_levels(try url.find_param(query, "marks"))
-  margins = try read_levels(try url.find_param(query, "margins"))
+  name = tidy_name(url.find_param(query, "name") else "")
+  read_pacing(name, try url.find_param(query, "marks"), try url.find_param(query, "margins"))
+}
+
+fn read_pacing(name: Str, marks_text: Str, margins_text: Str) -> Pacing? {
+  // A ruler is accepted exactly when it's whole, and it's never mended.
+  claim (result is not none)
+    == (read_levels(marks_text) is some(levels)
+      and are_marks(levels)
+      and read_levels(margins_text) is not none)
+  claim if result is some(it) {
+    read_levels(marks_text) == it.ruler.marks and read_levels(margins_text) == it.margins
+  }
+
+  marks = try read_levels(marks_text)
+  margins = try read_levels(margins_text)
   ruler = Ruler(marks)
   if ruler.marks != marks { return none }
-  Pacing { name: tidy_name(url.find_param(query, "name") else ""), tint: :friend, ruler, margins }
+  Pacing { name, tint: :friend, ruler, margins }
+}
+
+// What a friend reads from the two lists in this player's link.
+fn as_received(fit: Fit) -> Pacing? {
+  claim result is some(it)
+    and it.ruler == fit.ruler
+    and it.halfway_range() == Pacing.yours(fit).halfway_range()
+
+  read_pacing("", write_levels(fit.ruler.marks), write_levels(fit.margins))
+}
+
+// Two friends who swap links are told the same thing, even if a margin was too wide to send.
+pub proof fn friends_agree(one: Fit, other: Fit) {
+  claim as_received(one) is some(from_one)
+    and as_received(other) is some(from_other)
+    and Pacing.yours(one)
+      .halfway_against(from_other)
+      .agrees_with(Pacing.yours(other).halfway_against(from_one))
 }
 
 fn write_levels(levels: [Int]) -> Text {
-  levels.map(level => "{min(level, full_length)}").join("-")
+  require levels.size > 0 and levels.all(level => level >= 0)
+  claim lists(result, levels.map(level => min(level, full_length)))
+
+  words = levels.map(level => "{min(level, full_length)}")
+  proof words_split_again(words)
+  words.join("-")
 }
 
 fn read_levels(text: Str) -> List<Int>? {
+  claim if result is some(levels) { levels.size == last_stage + 1 and lists(text, levels) }
+  claim every levels: List<Int> {
+    if levels.size == last_stage + 1 and lists(text, levels) { result == levels }
+  }
+
   var levels = List<Int>()
   for word in text.split('-') {
     level = try word.to_int()
@@ -38,6 +81,24 @@ fn read_levels(text: Str) -> List<Int>? {
   }
 
   if levels.size == last_stage + 1 { levels } else { none }
+}
+
+// Whether the text is these numbers, with a dash between each and the next.
+spec fn lists(text: [u8], levels: [Int]) -> Bool {
+  words = text.parts('-')
+  words.size == levels.size and every i in 0..levels.size {
+    parsed_int(words[i]) == levels[i] and levels[i] <= full_length
+  }
+}
+
+proof fn words_split_again(words: [Text]) {
+  require words.size > 0 and every word in words { not word.has('-') }
+  claim words.join("-").parts('-') == words.map(word => word.bytes)
+
+  if words.size > 1 {
+    words_split_again(words[..words.size - 1])
+    parts_join(words[..words.size - 1].join("-"), '-', words[words.size - 1])
+  }
 }
 
 fn tidy_name(name: Str) -> Text {

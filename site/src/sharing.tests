@@ -1,5 +1,4 @@
 import ./answers { Answer }
-import ./fit { Fit }
 
 fn link_from(name: Str) -> Text { link_to(Pacing.original(), name, "/") }
 
@@ -7,6 +6,16 @@ test "a link gives back the ruler and the margins that went in" (answers: List<A
   yours = Pacing.yours(Fit.of(answers))
   expect read_link(link_to(yours, "たぬき & co #1?", "/"))
     == Pacing { ..yours, name: "たぬき & co #1?", tint: :friend }
+}
+
+test "no name and no address can damage a link" (name: Text, address: Text) {
+  sent = Pacing { ..Pacing.tinker(), margins: List.filled_by(21, stage => stage) }
+  expect read_link(link_to(sent, name, address)) == Pacing { ..sent, name: tidy_name(name) }
+}
+
+test "a margin that's wider than the ruler is sent as the whole ruler" {
+  sent = Pacing { ..Pacing.original(), margins: List.filled(21, 1002) }
+  expect read_link(link_to(sent, "Aki", "/"))?.margins == List.filled(21, 1000)
 }
 
 test "a link keeps the page's folder, and drops a friend's ruler that was in the address" {

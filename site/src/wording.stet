@@ -1,6 +1,6 @@
 // How numbers and verdicts are put into words.
 import ./fit { Verdict }
-import ./stages { ticks_per_stage }
+import ./stages { Tick, ticks_per_stage }
 
 pub fn percent(level: Int) -> Text { "{level / 10}.{level % 10}%" }
 
@@ -17,8 +17,16 @@ pub fn verdict(verdict: Verdict) -> Text {
 }
 
 pub fn stage(tick: Int) -> Text {
-  tenths = (tick * 10 + ticks_per_stage / 2) / ticks_per_stage
+  tenths = tenths_of_stage(tick)
   "{tenths / 10}.{tenths % 10}"
+}
+
+fn tenths_of_stage(tick: Int) -> Int { (tick * 10 + ticks_per_stage / 2) / ticks_per_stage }
+
+// Rounding can't put the stage that's given for halfway outside those given for its range.
+pub proof fn rounding_keeps_order(earlier: Tick, later: Tick) {
+  require earlier <= later
+  claim tenths_of_stage(earlier) <= tenths_of_stage(later)
 }
 
 pub table part_state(thousandths: Int) -> Str {
