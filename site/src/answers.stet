@@ -63,6 +63,8 @@ pub fn Answer.closes_circle(self, earlier: [Answer]) -> Bool {
   var to_follow: List<Pair> = [@less]
   while to_follow.pop() is some(pair) {
     invariant every it in to_follow { it == @less or reached.has(it) }
+
+    // A chain leads to each pair that's been reached, and none of those closes the circle.
     invariant every it in reached { has_chain(earlier, @less, it) and not it.covers(@more) }
     invariant to_follow.has(@less) or is_followed(@less, earlier, reached)
     invariant every it in reached { to_follow.has(it) or is_followed(it, earlier, reached) }

@@ -95,10 +95,7 @@ proof fn words_split_again(words: [Text]) {
   require words.size > 0 and every word in words { not word.has('-') }
   claim words.join("-").parts('-') == words.map(word => word.bytes)
 
-  if words.size > 1 {
-    words_split_again(words[..words.size - 1])
-    parts_join(words[..words.size - 1].join("-"), '-', words[words.size - 1])
-  }
+  if words.size > 1 { words_split_again(words[..words.size - 1]) }
 }
 
 fn tidy_name(name: Str) -> Text {
