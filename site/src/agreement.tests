@@ -1,5 +1,4 @@
 import random
-import ./answers { Pair }
 import ./helpers { over }
 
 fn agreement_of(answers: [Answer]) -> Agreement? {

@@ -40,6 +40,19 @@ pub spec fn are_consistent(answers: [Answer]) -> Bool {
   }
 }
 
+// Every ruler counts as a spacing, so answers that aren't consistent leave no ruler.
+pub proof fn answers_from_a_ruler_are_consistent(answers: [Answer], ruler: Ruler) {
+  require every answer in answers { answer.more.length_on(ruler) > answer.less.length_on(ruler) }
+  claim are_consistent(answers)
+
+  shown_consistent(answers, Spacing.of_ruler(ruler))
+}
+
+proof fn shown_consistent(answers: [Answer], witness: Spacing) {
+  require every answer in answers { witness.agrees_with(answer) }
+  claim are_consistent(answers)
+}
+
 pub proof fn fewer_are_consistent(fewer: [Answer], answers: [Answer]) {
   require every answer in fewer { answers.has(answer) }
   claim if are_consistent(answers) { are_consistent(fewer) }
