@@ -309,6 +309,20 @@ test "a full browser says that it couldn't save, and catches up once there's roo
   expect saved_in(tab).answers.size == 3
 }
 
+test "a tab that has stopped saving goes on saying so" {
+  (tab, other) = (open_with([over((0, 10), (10, 20))]), open_tab("/"))
+  tab.set_storage_full(true)
+  pick(tab, 1)
+  if tab.is_visible("Dismiss") { tab.click("Dismiss") }
+
+  // There's room again, but this tab won't write over what the other one has saved.
+  tab.set_storage_full(false)
+  pick(other, 2)
+  pick(tab, 1)
+  expect tab.is_visible("Question 4 of 30") and saved_in(tab).answers.size == 2
+  expect tab.has_text(css("body"), "couldn't be saved")
+}
+
 test "every screen fits a phone" {
   set_time_limit(120s)
   tab = open_with([over((0, 10), (10, 20))])
