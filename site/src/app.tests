@@ -323,6 +323,31 @@ test "a tab that has stopped saving goes on saying so" {
   expect tab.has_text(css("body"), "couldn't be saved")
 }
 
+type Mishap = fill_browser | make_room | dismiss_notice
+
+test "whatever goes wrong, a tab warns of unsaved answers just when it has some" {
+  set_time_limit(120s)
+  var rng = random.new(each(1..=4))
+  tabs = [open_with([over((0, 10), (10, 20))]), open_tab("/")]
+  var has_unsaved = [false, false]
+  for _ in 0..10 {
+    number = rng.below(2)
+    tab = tabs[number]
+    match Mishap.all[rng.below(Mishap.all.size)] {
+      :fill_browser => tab.set_storage_full(true)
+      :make_room => tab.set_storage_full(false)
+      :dismiss_notice => if tab.is_visible("Dismiss") { tab.click("Dismiss") }
+    }
+
+    before = saved_in(tab)
+    pick(tab, 1)
+    has_unsaved[number] = saved_in(tab) == before
+    for i, it in tabs {
+      expect it.has_text(css("body"), "couldn't be saved") == has_unsaved[i]
+    }
+  }
+}
+
 test "every screen fits a phone" {
   set_time_limit(120s)
   tab = open_with([over((0, 10), (10, 20))])
