@@ -69,12 +69,7 @@ view Page() {
       view label(tab) { {tab.label} }
     </tabs.Tabs>
     <tabs.Panel id="screens" class="screen">
-      if player.has_damage {
-        <p class="alert warning">
-          "Some of what was saved here couldn't be read. That's set aside until you start over, "
-          "and your ruler is made from the answers that could."
-        </p>
-      }
+      <StorageWarnings/>
       match @screen {
         :judge => {
           <Invitation/>
@@ -89,6 +84,21 @@ view Page() {
     <toasts.ToastList/>
     <dialog.ConfirmDialog/>
   </main>
+}
+
+view StorageWarnings() {
+  if player.is_unsaved {
+    <p class="alert warning" role="alert">
+      "Your latest changes couldn't be saved in this browser. "
+      "They'll be lost if you close or reload this tab."
+    </p>
+  }
+  if player.has_damage {
+    <p class="alert warning">
+      "Some of what was saved here couldn't be read. That's set aside until you start over, "
+      "and your ruler is made from the answers that could."
+    </p>
+  }
 }
 
 view NothingYet() {

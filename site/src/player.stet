@@ -6,12 +6,14 @@ import ./saved { Saved }
 
 pub const answers_in_round = 30
 
-live slot = storage.slot("answers", Saved(), from_text: saved.read)
+// The slot's own notice of a failed save only comes once, so the page draws `is_unsaved` instead.
+live slot = storage.slot("answers", Saved(), from_text: saved.read, shows_notice: false)
 
 pub live fitted = Fit.of(@slot.value.answers)
 pub live question = next_question(@fitted)
 pub live answer_count = @slot.value.answers.size
 pub live has_damage = not @slot.value.damaged.is_empty()
+pub live is_unsaved = @slot.has_failed
 
 pub fn choose(choice: Choice) {
   answer = @question.answer(choice)
