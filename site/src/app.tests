@@ -36,6 +36,14 @@ test "a double click gives one answer" {
   expect tab.is_visible("Question 2 of 30")
 }
 
+test "a slow double click gives one answer" {
+  tab = open_tab("/")
+  tab.click("Pair 1 differs more")
+  wait(400ms)
+  tab.click("Pair 1 differs more")
+  expect tab.is_visible("Question 2 of 30")
+}
+
 test "a number key answers as its button does" {
   number = each(1, 2)
   (keyed, clicked) = (open_tab("/"), open_tab("/", browser: "other"))
