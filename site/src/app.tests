@@ -44,6 +44,17 @@ test "a slow double click gives one answer" {
   expect tab.is_visible("Question 2 of 30")
 }
 
+test "a second click or key counts just when it's too late to be half of a double one" {
+  tab = open_tab("/")
+  (gap, is_key) = (each(100ms, 300ms, 490ms, 510ms), each(false, true))
+  for _ in 0..2 {
+    if is_key { tab.press("1") } else { tab.click("Pair 1 differs more") }
+    wait(gap)
+  }
+
+  expect saved_in(tab).answers.size == if gap < 500ms { 1 } else { 2 }
+}
+
 test "a number key answers as its button does" {
   number = each(1, 2)
   (keyed, clicked) = (open_tab("/"), open_tab("/", browser: "other"))
