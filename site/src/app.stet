@@ -17,6 +17,9 @@ claim never uses Storage.set except [player.choose, player.start_over]
 claim before player.start_over() { dialog.confirm returned true }
 claim before Storage.set(_, _, _) { Saved.add called or dialog.confirm returned true }
 
+// This is the usual limit on a system's double click, and the one that Stet's own controls use.
+const double_click_time = 500ms
+
 const choice_keys: List<Command<Choice>> = [
   Command { id: Choice.first, label: "Pair 1 differs more", keys: "1" },
   Command { id: Choice.second, label: "Pair 2 differs more", keys: "2" },
@@ -43,7 +46,7 @@ action choose(choice: Choice) {
 
   player.choose(choice)
   if player.answer_count == player.answers_in_round { show(:halfway) }
-  await sleep(350ms)
+  await sleep(double_click_time)
 }
 
 fn press_key(event: KeyEvent) {
