@@ -271,6 +271,31 @@ test "starting over asks first" {
   expect tab.is_visible("Question 1 of 30")
 }
 
+test "a player whose saved text held no whole answer can start over" {
+  tab = open_tab("/")
+  tab.store(:local, "answers", `{"answers":[{"more":{"fr`)
+  tab.click("Answers")
+  tab.click("Start over")
+  tab.click("Erase")
+  expect tab.count(css(".alert")) == 0 and tab.is_visible("Start judging")
+}
+
+// A slot makes such a copy when it saves over a text that it wouldn't have written itself.
+test "starting over erases the copy that was kept of an earlier save" {
+  tab = open_tab("/")
+  tab.store(
+    :local,
+    "answers",
+    `{ "answers": [{"more":{"from":0,"to":9},"less":{"from":12,"to":20}}] }`,
+  )
+  pick(tab, 1)
+  expect tab.stored_keys(:local) == ["answers", "answers.replaced"]
+  tab.click("Answers")
+  tab.click("Start over")
+  tab.click("Erase")
+  expect tab.stored_keys(:local) == ["answers"]
+}
+
 test "answers from two tabs are all kept" {
   (one, other) = (open_tab("/"), open_tab("/"))
   one.click("Pair 1 differs more")
