@@ -296,6 +296,28 @@ test "starting over erases the copy that was kept of an earlier save" {
   expect tab.stored_keys(:local) == ["answers"]
 }
 
+test "whatever is saved, the player can erase every trace of it" {
+  set_time_limit(120s)
+  whole = `{"more":{"from":0,"to":9},"less":{"from":12,"to":20}}`
+  text = each(
+    "\{\"answers\":[{whole}]}",
+    "\{ \"answers\": [{whole}] }",
+    "\{\"answers\":[{whole},7]}",
+    `{"answers":[],"damaged":["7"]}`,
+    "7",
+  )
+
+  tab = open_tab("/")
+  tab.store(:local, "answers", text)
+
+  // The first version left a text that it couldn't read under this key.
+  if each(false, true) { tab.store(:local, "answers.unread", "[{whole}") } else { pick(tab, 1) }
+  tab.click("Answers")
+  tab.click("Start over")
+  tab.click("Erase")
+  expect tab.stored_keys(:local) == ["answers"] and saved_in(tab) == Saved()
+}
+
 test "answers from two tabs are all kept" {
   (one, other) = (open_tab("/"), open_tab("/"))
   one.click("Pair 1 differs more")
