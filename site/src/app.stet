@@ -78,6 +78,8 @@ view Page() {
           <Invitation/>
           <Judge on.choose={choose(value)}/>
         }
+        // Start over is there, and damaged text can be erased even if it held no whole answer.
+        :answers if player.has_damage => <History/>
         _ if player.answer_count == 0 => <NothingYet/>
         :halfway => <Results on.compare={show(:friend)} on.refine={show(:judge)}/>
         :friend => <Compare/>

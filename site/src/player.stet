@@ -20,4 +20,9 @@ pub fn choose(choice: Choice) {
   @slot.change(it => it.add(answer))
 }
 
-pub fn start_over() { @slot.set(Saved()) }
+pub fn start_over() {
+  @slot.set(Saved())
+
+  // A slot keeps copies of texts that it has saved over, and those hold answers too.
+  for key in ["answers.replaced", "answers.unread"] { _ = Storage.set(:local, key, none) }
+}
