@@ -3,7 +3,9 @@ import test_tabs { css, open_tab, wait }
 import ./answers { Answer }
 import ./browsing { open_with, pick, play_as_tail_watcher, saved_in, shown_pair, tick_in }
 import ./helpers { over }
+import ./pacing { Pacing }
 import ./saved { Saved }
+import ./sharing { link_to }
 
 with test_tabs
 
@@ -227,6 +229,25 @@ test "a pasted link replaces the friend, but a bad one doesn't" {
   tab.reload()
   tab.click("Friend")
   expect tab.texts(css("figcaption strong")) == ["You: stage 8.2", "Your friend: stage 8.2"]
+}
+
+test "a friend's ruler is still there after a look at the tinker's" {
+  tab = open_with([over((0, 10), (10, 20))])
+  tab.visit(link_to(Pacing.original(), "Aki", "/"))
+  tab.click("Friend")
+  tab.click("Compare with the tinker")
+  tab.back()
+  expect tab.is_visible("Aki: stage 10.0")
+}
+
+test "a name that's been typed is still in the link after another answer" {
+  tab = open_with([over((0, 10), (10, 20))])
+  tab.click("Friend")
+  tab.type("Your name", "Aki")
+  tab.click("Judge")
+  pick(tab, 1)
+  tab.click("Friend")
+  expect tab.value("Your link").contains("?name=Aki&")
 }
 
 test "a damaged link says so, and the questions still work" {
