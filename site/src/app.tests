@@ -250,6 +250,39 @@ test "a name that's been typed is still in the link after another answer" {
   expect tab.value("Your link").contains("?name=Aki&")
 }
 
+type Detour = open_tinker | paste_link | visit_screen
+
+test "nothing that's been typed or opened under Friend is lost by going elsewhere" {
+  set_time_limit(120s)
+  tab = open_with([over((0, 10), (10, 20))])
+  tab.visit(link_to(Pacing.original(), "Aki", "/"))
+  tab.click("Friend")
+  tab.type("Your name", "Bo")
+  match each(Detour.all) {
+    :open_tinker => {
+      tab.type("Their link", "half a link")
+      tab.click("Compare with the tinker")
+      expect tab.is_visible("The tinker: stage 13.5")
+      tab.back()
+    }
+    :paste_link => {
+      tab.type("Their link", tab.value("Your link"))
+      tab.click("Compare")
+      expect tab.is_visible("Bo: stage 8.2")
+      tab.type("Their link", "half a link")
+      tab.back()
+    }
+    :visit_screen => {
+      tab.type("Their link", "half a link")
+      tab.click(each("Judge", "Halfway", "Answers"))
+      tab.click("Friend")
+    }
+  }
+
+  expect tab.is_visible("Aki: stage 10.0")
+  expect (tab.value("Your name"), tab.value("Their link")) == ("Bo", "half a link")
+}
+
 test "a damaged link says so, and the questions still work" {
   tab = open_tab("/?name=Aki&marks=0-50")
   expect tab.has_text(css(".alert"), "damaged")
