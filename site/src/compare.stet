@@ -9,6 +9,10 @@ import ./sharing
 import ./theater { Theater }
 import ./wording
 
+// What's been typed is kept here, so that it outlasts a visit to another screen.
+var own_name = ""
+var pasted = ""
+
 live friend = sharing.read_link(router.url)
 live yours = Pacing.yours(player.fitted)
 
@@ -58,9 +62,8 @@ view Portrait(pacing: Pacing) {
 }
 
 view SendRuler() {
-  var name = ""
   var page_address = "{window.origin}{router.url}"
-  live link = sharing.link_to(@yours, @name, @page_address)
+  live link = sharing.link_to(@yours, @own_name, @page_address)
 
   action copy_link() {
     skip if running
@@ -79,7 +82,7 @@ view SendRuler() {
     <h3>"Send your ruler"</h3>
     <label>
       "Your name"
-      <input maxlength={sharing.longest_name} placeholder="Optional" value={edit @name}/>
+      <input maxlength={sharing.longest_name} placeholder="Optional" value={edit @own_name}/>
     </label>
     <label>"Your link" <input readonly value={@link}/></label>
     <button class="primary">"Copy link"</button>
@@ -87,18 +90,21 @@ view SendRuler() {
 }
 
 view ReceiveRuler() {
-  var pasted = ""
   var refused: Text? = none
 
+  // The last friend's ruler is only in the address, so Back has to lead to it.
   fn receive(sent: Pacing) {
-    router.replace(sharing.query_for(sent, sent.name))
-    @pasted = ""
+    router.push(sharing.query_for(sent, sent.name))
     @refused = none
-    Window.scroll_to("masthead")
   }
 
   fn read_pasted() {
-    if sharing.read_link(@pasted) is some(sent) { receive(sent) } else { @refused = @pasted }
+    if sharing.read_link(@pasted) is some(sent) {
+      receive(sent)
+      @pasted = ""
+    } else {
+      @refused = @pasted
+    }
   }
 
   <form class="plate stack" on.submit={read_pasted()}>
