@@ -290,6 +290,11 @@ test "a damaged link says so, and the questions still work" {
   expect tab.is_visible("Question 2 of 30")
 }
 
+test "a link that was cut off in its name says that it's damaged" {
+  expect open_tab("/?name=Aki%20an").texts(css(".alert"))
+    == ["The ruler in this link is damaged. Ask your friend to send it again."]
+}
+
 test "both sides of a contradiction are listed" {
   tab = open_with([over((0, 10), (10, 20)), over((10, 20), (0, 10))])
   stated = tab.texts(css("#uncertainty"))[0]
