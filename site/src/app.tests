@@ -295,6 +295,17 @@ test "a link that was cut off in its name says that it's damaged" {
     == ["The ruler in this link is damaged. Ask your friend to send it again."]
 }
 
+test "wherever a link is cut off, the page says that it's damaged" {
+  set_time_limit(120s)
+  link = link_to(Pacing.tinker(), "Aki & Bo", "/")
+  tab = open_tab("/")
+  expect tab.count(css(".alert")) == 0
+  for size in "/?name=".size..link.size by 5 {
+    tab.visit(link[..size])
+    expect tab.count(css(".alert")) == 1 and tab.has_text(css(".alert"), "damaged")
+  }
+}
+
 test "both sides of a contradiction are listed" {
   tab = open_with([over((0, 10), (10, 20)), over((10, 20), (0, 10))])
   stated = tab.texts(css("#uncertainty"))[0]
