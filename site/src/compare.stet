@@ -21,7 +21,7 @@ pub view Invitation() {
     <p class="alert">
       "{friend.name} sent you a ruler. Under Friend, it goes beside the one that you make here."
     </p>
-  } else if router.query("marks") is not none {
+  } else if router.query("name") is not none or router.query("marks") is not none {
     <p class="alert warning">
       "The ruler in this link is damaged. Ask your friend to send it again."
     </p>
