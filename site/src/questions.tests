@@ -98,6 +98,18 @@ test "thirty answers find a careful player's ruler, and its margins hold nine ma
   expect careful.uncertainty <= 60
 }
 
+test "a careful player who keeps judging ends with a better ruler than thirty answers gave" {
+  var rng = random.new(5)
+  eye = random_eye(edit rng)
+  long = play(eye, 50.0, 400, edit rng)
+  short = Fit.of(long.entries[..30].map(entry => entry.answer))
+  expect total_error(long, eye) < total_error(short, eye)
+}
+
+fn total_error(fit: Fit, eye: Ruler) -> Int {
+  List.filled_by(last_stage, stage => (fit.ruler.marks[stage] - eye.marks[stage]).abs()).sum()
+}
+
 test "guessing is caught, and gets much wider margins" {
   set_time_limit(120s)
   guessing = crowd(20, 1_000_000.0, 30)
