@@ -110,6 +110,14 @@ fn total_error(fit: Fit, eye: Ruler) -> Int {
   List.filled_by(last_stage, stage => (fit.ruler.marks[stage] - eye.marks[stage]).abs()).sum()
 }
 
+test "however long players go on, their rulers are better than at thirty, and the margins hold" {
+  set_time_limit(120s)
+  noise = each(25.0, 50.0, 80.0)
+  longer = crowd(12, noise, each(100, 200, 400))
+  expect longer.error < crowd(12, noise, 30).error
+  expect longer.covered >= 90
+}
+
 test "guessing is caught, and gets much wider margins" {
   set_time_limit(120s)
   guessing = crowd(20, 1_000_000.0, 30)
