@@ -38,9 +38,9 @@ fn prior_covariance(i: Int, j: Int) -> F64 {
   prior_variance * (-F64((i - j).abs()) / prior_reach).exp()
 }
 
-// Every answer pulls the steps its way, but one that's contradictory costs certainty where another
+// Every answer pulls the steps its way, but one that's a setback costs certainty where another
 // would add to it.
-pub fn Belief.learn(edit self, answer: Answer, is_contradictory: Bool) {
+pub fn Belief.learn(edit self, answer: Answer, is_setback: Bool) {
   (lead, slopes) =
     @weighted_sum(step => weight_in(answer.more, step) - weight_in(answer.less, step))
   pull = matrix.times(@covariance, slopes)
@@ -52,7 +52,7 @@ pub fn Belief.learn(edit self, answer: Answer, is_contradictory: Bool) {
   for step in 0..last_stage { @log_steps[step] += pull[step] * shift / variance.sqrt() }
   @covariance = matrix.square(last_stage, (i, j) => {
     before = @covariance[i][j]
-    if is_contradictory { return before + setback * (prior_covariance(i, j) - before) }
+    if is_setback { return before + setback * (prior_covariance(i, j) - before) }
     before - pull[i] * pull[j] * shrink / variance
   })
 }

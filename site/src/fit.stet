@@ -119,8 +119,12 @@ pub fn Fit.verdict_on(self, answer: Answer) -> Verdict {
 
   if answer.closes_circle(@entries.map(entry => entry.answer)) { return :closes_circle }
   if @agreement.joined_by(answer) is none { return :leaves_no_ruler }
+  if @is_defied_by(answer) { :defies_ruler } else { :fits }
+}
+
+fn Fit.is_defied_by(self, answer: Answer) -> Bool {
   shortfall = answer.less.length_on(@ruler) - answer.more.length_on(@ruler)
-  if not @entries.is_empty() and shortfall > @uncertainty() { :defies_ruler } else { :fits }
+  not @entries.is_empty() and shortfall > @uncertainty()
 }
 
 pub fn Fit.record(edit self, answer: Answer) {
@@ -149,11 +153,15 @@ pub fn Fit.record(edit self, answer: Answer) {
   is_contradictory = verdict != :fits
   floors = @margins.map(margin => if is_contradictory { margin + least_widening } else { 1 })
 
+  // An answer may contradict nothing but an earlier slip, which has had its setback. The floors
+  // still widen the margins then, but another setback for each such answer would undo the ruler.
+  is_setback = is_contradictory and (@is_defied_by(answer) or @agreement.joined_by(answer) is none)
+
   if verdict.stands() {
     @agreement = @agreement.joined_by(answer) else panic("an answer that stands can join")
   }
 
-  @belief.learn(answer, is_contradictory)
+  @belief.learn(answer, is_setback)
   estimate = @belief.estimate()
   @ruler = Ruler(estimate.places.map(to_level))
   @margins = margins_of(estimate, floors)
