@@ -85,6 +85,15 @@ pub fn Ruler.tick_at(self, level: Level) -> Tick {
   claim (result == 0) == (level == 0)
   claim (result == last_tick) == (level == full_length)
 
+  // Between two marks the blend moves at a steady rate, to within a tick, and doesn't jump.
+  claim every step in 0..last_stage {
+    if @marks[step] <= level < @marks[step + 1] {
+      length = @marks[step + 1] - @marks[step]
+      moved = (result - step * ticks_per_stage) * length
+      0 <= moved - (level - @marks[step]) * ticks_per_stage < length
+    }
+  }
+
   if level == full_length { return last_tick }
   stage = @stage_under(level)
   gap = @marks[stage + 1] - @marks[stage]
