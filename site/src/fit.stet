@@ -108,7 +108,7 @@ pub fn Fit.verdict_on(self, answer: Answer) -> Verdict {
       and every later in index + 1..@entries.size { not answer.reverses(@entries[later].answer) }
   }
 
-  // Someone who answers by any one ruler is never told that they've contradicted themselves.
+  // Someone who answers by any one ruler may defy the fitted one, but their answers all stand.
   claim if are_consistent(answers_in(@entries) + [answer]) { result.stands() }
 
   proof reversals_and_circles_are_inconsistent(answers_in(@entries), answer)
@@ -199,5 +199,8 @@ fn margins_of(estimate: Estimate, floors: [Int]) -> List<Int> {
 }
 
 fn to_level(share: F64) -> Int {
-  (share * F64(full_length)).round().to_int_clamped(0, full_length)
+  level = (share * F64(full_length)).round().to_int() else panic("the estimate is finite")
+
+  // The statistics can propose a margin that's wider than the whole ruler.
+  min(level, full_length)
 }
