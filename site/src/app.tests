@@ -1,3 +1,4 @@
+import json
 import random
 import test_tabs { css, open_tab, wait }
 import ./answers { Answer }
@@ -393,6 +394,15 @@ test "answers from two tabs are all kept" {
   one.click("Pair 1 differs more")
   pick(other, 2)
   expect one.is_visible("Question 3 of 30") and other.is_visible("Question 3 of 30")
+}
+
+test "a tab that slept through another's answer adds to it, and saves the pair that it showed" {
+  tab = open_with([over((0, 10), (10, 20))])
+  missed: List<Answer> = [over((0, 10), (10, 20)), over((9, 12), (0, 2))]
+  tab.store(:local, "answers", "\{\"answers\":{json.encode(missed)}}", is_heard: false)
+  shown = over(shown_pair(tab, 1), shown_pair(tab, 2))
+  pick(tab, 1)
+  expect saved_in(tab).answers == missed + [shown]
 }
 
 type Step = choose_first | choose_second | reload | visit_friend | keep_answers | erase_answers

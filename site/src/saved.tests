@@ -29,6 +29,25 @@ test "an unreadable answer costs none of the others, wherever it is" {
   expect read(text) == Saved { answers: three_answers(), damaged: [text] }
 }
 
+table Debris | text: Str {
+  opening    | `{`
+  closing    | `}`
+  quote      | `"`
+  escape     | `\`
+  comma      | `,`
+  stump      | `{"more":{"from":0,"to":9},"less":`
+  letter     | `狸`
+}
+
+test "no debris hides a whole answer, or makes one up" (pieces: List<(List<Debris>, Answer)>) {
+  var text = "?"
+  for (debris, answer) in pieces {
+    text.add(debris.map(it => it.text).join("") + json.encode(answer))
+  }
+
+  expect read(text) == Saved { answers: pieces.map(piece => piece.1), damaged: [text] }
+}
+
 test "a text that's cut short keeps the answers before the cut" {
   text = json.encode(Saved { answers: three_answers() })
   for size in 0..text.size {
