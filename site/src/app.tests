@@ -6,7 +6,7 @@ import ./browsing { open_with, pick, play_as_tail_watcher, saved_in, shown_pair,
 import ./helpers { over }
 import ./pacing { Pacing }
 import ./saved { Saved }
-import ./sharing { link_to }
+import ./sharing { link_to, read_link }
 
 with test_tabs
 
@@ -92,6 +92,17 @@ test "an answer that no ruler could agree with is pointed out, and widens the un
     "Contradicts earlier answers taken together. It's kept, and the uncertainty has widened."
   )
   expect tab.texts(css("#uncertainty")) == ["±8.8%"]
+}
+
+test "after a contradiction, the next question still has an answer that fits" {
+  set_time_limit(120s)
+  feedback = [1, 2].map(last => {
+    tab = open_tab("/", browser: "ending in {last}")
+    for number in [1, 2, 1, 2, 1, 1, 2, 2, last] { pick(tab, number) }
+    tab.texts(css(".feedback"))[0]
+  })
+
+  expect feedback.has("There's no right answer. If it's close, go with your first impression.")
 }
 
 test "an unreadable answer is pointed out, and the next click keeps it and the others" {
@@ -328,6 +339,28 @@ test "each verdict is listed, and a reversal names the latest answer that it rev
     "Fits", "Fits", "Fits", "Fits", "Contradicts answer 3", "Fits", "Fits",
     "Contradicts a chain of earlier answers", "Contradicts the ruler so far",
   ]
+}
+
+// An earlier version wrote this text and this link, and showed the link's sender these figures.
+test "saved answers are judged afresh, but a link that was sent reads as it did" {
+  tab = open_tab("/")
+  tab.store(
+    :local,
+    "answers",
+    `{"answers":[{"more":{"from":0,"to":10},"less":{"from":10,"to":20}},`
+      + `{"more":{"from":10,"to":20},"less":{"from":0,"to":10}},`
+      + `{"more":{"from":0,"to":9},"less":{"from":9,"to":20}}],"damaged":[]}`,
+  )
+  link = "/?name=Aki"
+    + "&marks=0-117-217-302-407-496-550-592-627-657-687-713-738-762-789-818-849-882-919-959-1000"
+    + "&margins=0-52-48-45-50-46-43-42-43-43-43-44-44-44-45-48-52-54-49-33-0"
+  tab.visit(link)
+  tab.click("Friend")
+  expect tab.texts(css(".portrait-friend strong")) == ["Aki: stage 5.1"]
+  expect tab.texts(css(".portrait-friend .caption")) == ["Between 4.4 and 6.1"]
+  expect read_link(link)?.uncertainty() == 54
+  tab.click("Answers")
+  expect tab.texts(css(".verdict")) == ["Fits", "Contradicts answer 1", "Fits"]
 }
 
 test "starting over asks first" {

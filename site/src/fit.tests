@@ -42,6 +42,33 @@ test "one contradiction doesn't make every later answer another" {
   expect Fit.of([answer, answer.reversed()]).verdict_on(over((0, 5), (5, 10))) == :fits
 }
 
+fn verdicts_on(answers: [Answer]) -> List<Verdict> {
+  Fit.of(answers).entries.map(entry => entry.verdict)
+}
+
+test "an answer that doesn't stand isn't reversed by one about other pairs" {
+  answer = over((0, 10), (10, 20))
+  expect verdicts_on([answer, answer.reversed(), over((0, 9), (9, 20))])
+    == [:fits, :reverses(0), :fits]
+  expect verdicts_on([answer, over((11, 20), (0, 11)), answer]) == [:fits, :reverses(0), :fits]
+}
+
+test "changing an answer back is a reversal too, and widens the uncertainty again" {
+  answer = over((0, 10), (10, 20))
+  entries = Fit.of([answer, answer.reversed(), answer]).entries
+  expect entries.map(entry => entry.verdict) == [:fits, :reverses(0), :reverses(1)]
+  expect entries[0].uncertainty < entries[1].uncertainty < entries[2].uncertainty
+}
+
+test "a circle is made only of answers that stand" {
+  a = (0, 5)
+  b = (5, 10)
+  c = (10, 15)
+  expect verdicts_on([over(a, b), over(b, a), over(c, b), over(a, c)])
+    == [:fits, :reverses(0), :fits, :fits]
+  expect verdicts_on([over(a, b), over(b, c), over(c, a)]) == [:fits, :fits, :closes_circle]
+}
+
 test "a contradictory answer still moves the ruler" {
   answer = over((0, 10), (10, 20))
   torn = Fit.of([answer, answer.reversed()])
