@@ -108,6 +108,11 @@ pub fn Fit.verdict_on(self, answer: Answer) -> Verdict {
       and every later in index + 1..@entries.size { not answer.reverses(@entries[later].answer) }
   }
 
+  // An answer that doesn't stand is only held against one to the very same question.
+  claim if leaves_ruler and not @entries.any(entry => entry.answer == answer.reversed()) {
+    result.stands()
+  }
+
   // Someone who answers by any one ruler may defy the fitted one, but their answers all stand.
   claim if are_consistent(answers_in(@entries) + [answer]) { result.stands() }
 

@@ -34,10 +34,25 @@ pub fn Question.answer(self, choice: Choice) -> Answer {
   }
 }
 
+fn Question.has_fitting_answer(self, fit: Fit) -> Bool {
+  fit.verdict_on(@answer(:first)) == :fits or fit.verdict_on(@answer(:second)) == :fits
+}
+
+spec fn Question.may_be_asked(self, fit: Fit) -> Bool {
+  @first.steps() >= fewest_steps and @second.steps() >= fewest_steps and any stage: Stage {
+    @shows(stage) and every margin in fit.margins { margin <= fit.margins[stage] }
+  }
+}
+
 pub fn next_question(fit: Fit) -> Question {
   // One of the four shapes is a stage whose margin is as wide as any.
   claim any stage in [result.first.from, result.first.to, result.second.from, result.second.to] {
     every margin in fit.margins { margin <= fit.margins[stage] }
+  }
+
+  // The player can get it right, unless that's so of no question that could have been asked.
+  claim every other: Question {
+    if other.may_be_asked(fit) and other.has_fitting_answer(fit) { result.has_fitting_answer(fit) }
   }
 
   best = most_useful(questions_showing(fit.least_certain_stage()), fit)

@@ -110,11 +110,12 @@ fn total_error(fit: Fit, eye: Ruler) -> Int {
   List.filled_by(last_stage, stage => (fit.ruler.marks[stage] - eye.marks[stage]).abs()).sum()
 }
 
-test "however long players go on, their rulers are better than at thirty, and the margins hold" {
+test "however long players go on, their rulers are better than at thirty, and no less certain" {
   set_time_limit(120s)
   noise = each(25.0, 50.0, 80.0)
-  longer = crowd(12, noise, each(100, 200, 400))
-  expect longer.error < crowd(12, noise, 30).error
+  (short, longer) = (crowd(12, noise, 30), crowd(12, noise, each(100, 200, 400)))
+  expect longer.error < short.error
+  expect longer.uncertainty <= short.uncertainty
   expect longer.covered >= 90
 }
 
@@ -123,6 +124,25 @@ test "guessing is caught, and gets much wider margins" {
   guessing = crowd(20, 1_000_000.0, 30)
   expect guessing.contradictions >= 6.0
   expect guessing.uncertainty >= 85
+}
+
+test "however long they go on, guessers are half again as uncertain as careful players" {
+  set_time_limit(120s)
+  count = each(30, 100, 400)
+  expect 2 * crowd(12, 1_000_000.0, count).uncertainty >= 3 * crowd(12, 50.0, count).uncertainty
+}
+
+test "every question that's put to guessers and careful players has an answer that fits" {
+  set_time_limit(120s)
+  var rng = random.new(4)
+  (players, noise, count) = each((20, 1_000_000.0, 30), (1, 1_000_000.0, 200), (1, 50.0, 400))
+  for _ in 0..players {
+    var fit = Fit()
+    for entry in play(random_eye(edit rng), noise, count, edit rng).entries {
+      expect entry.verdict == :fits or fit.verdict_on(entry.answer.reversed()) == :fits
+      fit.record(entry.answer)
+    }
+  }
 }
 
 // Close calls are the hardest case for the search, which would panic here if it went wrong.
