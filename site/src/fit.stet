@@ -16,12 +16,17 @@ const least_widening = 2
 
 pub type Verdict = fits | reverses(index: Int) | closes_circle | leaves_no_ruler | defies_ruler
 
-// An answer stands unless it's inconsistent with earlier ones. One that only defies the ruler may
-// yet be right, so later answers are held to it.
+// An answer stands unless it's inconsistent with those that do, or changes an earlier answer to the
+// same question. One that only defies the ruler may yet be right, so later answers are held to it.
 pub fn Verdict.stands(self) -> Bool { self is :fits | :defies_ruler }
 
 // `uncertainty` is what was stated once this answer was in.
 pub data Entry { answer: Answer, verdict: Verdict, uncertainty: Int }
+
+// One that doesn't stand is only reversed by the other answer to the very same question.
+fn Entry.is_reversed_by(self, answer: Answer) -> Bool {
+  if @verdict.stands() { answer.reverses(@answer) } else { @answer == answer.reversed() }
+}
 
 pub spec fn answers_in(entries: [Entry]) -> [Answer] { entries.map(entry => entry.answer) }
 
@@ -88,8 +93,9 @@ pub fn Fit.contradictions(self) -> Int { @entries.count(entry => entry.verdict !
 
 // Says whether an answer contradicts the earlier ones, singly or all together.
 pub fn Fit.verdict_on(self, answer: Answer) -> Verdict {
-  spec is_reversal = any entry in @entries { answer.reverses(entry.answer) }
-  spec is_circle = has_chain(answers_in(@entries), answer.less, answer.more)
+  spec is_change_of_mind = @entries.any(entry => entry.answer == answer.reversed())
+  spec is_reversal = is_change_of_mind or standing(@entries).any(it => answer.reverses(it))
+  spec is_circle = has_chain(standing(@entries), answer.less, answer.more)
   spec leaves_ruler = are_consistent(standing(@entries) + [answer])
   spec is_defiant = @entries.size > 0
     and answer.less.length_on(@ruler) - answer.more.length_on(@ruler) > @uncertainty()
@@ -104,25 +110,24 @@ pub fn Fit.verdict_on(self, answer: Answer) -> Verdict {
   // The answer that's named is the latest one that's reversed.
   claim if result is :reverses(index) {
     0 <= index < @entries.size
-      and answer.reverses(@entries[index].answer)
-      and every later in index + 1..@entries.size { not answer.reverses(@entries[later].answer) }
+      and @entries[index].is_reversed_by(answer)
+      and every later in index + 1..@entries.size { not @entries[later].is_reversed_by(answer) }
   }
 
   // An answer that doesn't stand is only held against one to the very same question.
-  claim if leaves_ruler and not @entries.any(entry => entry.answer == answer.reversed()) {
-    result.stands()
-  }
+  claim result.stands() == (leaves_ruler and not is_change_of_mind)
 
   // Someone who answers by any one ruler may defy the fitted one, but their answers all stand.
   claim if are_consistent(answers_in(@entries) + [answer]) { result.stands() }
 
   proof reversals_and_circles_are_inconsistent(answers_in(@entries), answer)
+  proof reversals_and_circles_are_inconsistent(standing(@entries), answer)
   proof fewer_are_consistent(standing(@entries) + [answer], answers_in(@entries) + [answer])
-  if @entries.find_last_where(entry => answer.reverses(entry.answer)) is some(index) {
+  if @entries.find_last_where(entry => entry.is_reversed_by(answer)) is some(index) {
     return :reverses(index)
   }
 
-  if answer.closes_circle(@entries.map(entry => entry.answer)) { return :closes_circle }
+  if answer.closes_circle(@agreement.answers) { return :closes_circle }
   if @agreement.joined_by(answer) is none { return :leaves_no_ruler }
   if @is_defied_by(answer) { :defies_ruler } else { :fits }
 }
@@ -158,15 +163,11 @@ pub fn Fit.record(edit self, answer: Answer) {
   is_contradictory = verdict != :fits
   floors = @margins.map(margin => if is_contradictory { margin + least_widening } else { 1 })
 
-  // An answer may contradict nothing but an earlier slip, which has had its setback. The floors
-  // still widen the margins then, but another setback for each such answer would undo the ruler.
-  is_setback = is_contradictory and (@is_defied_by(answer) or @agreement.joined_by(answer) is none)
-
   if verdict.stands() {
     @agreement = @agreement.joined_by(answer) else panic("an answer that stands can join")
   }
 
-  @belief.learn(answer, is_setback)
+  @belief.learn(answer, is_contradictory)
   estimate = @belief.estimate()
   @ruler = Ruler(estimate.places.map(to_level))
   @margins = margins_of(estimate, floors)
