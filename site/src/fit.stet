@@ -91,6 +91,14 @@ pub fn Fit.uncertainty(self) -> Int {
 
 pub fn Fit.contradictions(self) -> Int { @entries.count(entry => entry.verdict != :fits) }
 
+// Whether an answer would escape all four kinds of contradiction.
+pub spec fn Fit.would_fit(self, answer: Answer) -> Bool {
+  shortfall = answer.less.length_on(@ruler) - answer.more.length_on(@ruler)
+  are_consistent(standing(@entries) + [answer])
+    and not @entries.any(entry => entry.answer == answer.reversed())
+    and (@entries.is_empty() or @margins.any(margin => shortfall <= margin))
+}
+
 // Says whether an answer contradicts the earlier ones, singly or all together.
 pub fn Fit.verdict_on(self, answer: Answer) -> Verdict {
   spec is_change_of_mind = @entries.any(entry => entry.answer == answer.reversed())
@@ -106,6 +114,7 @@ pub fn Fit.verdict_on(self, answer: Answer) -> Verdict {
   claim (result == :leaves_no_ruler) == not (is_reversal or is_circle or leaves_ruler)
   claim (result == :defies_ruler)
     == (not (is_reversal or is_circle) and leaves_ruler and is_defiant)
+  claim (result == :fits) == @would_fit(answer)
 
   // The answer that's named is the latest one that's reversed.
   claim if result is :reverses(index) {

@@ -26,7 +26,10 @@ pub view Judge(on.choose: Choice) {
         <strong id="uncertainty">{wording.margin(player.fitted.uncertainty())}</strong>
       </p>
     </header>
-    <SteamingRuler fit={player.fitted}/>
+    <SteamingRuler
+      fit={player.fitted}
+      asking_at={player.question.least_certain_stage(player.fitted)}
+    />
     <p class="caption">
       "Each mark is a stage, and a wide gap is a big change to you. Steam is doubt. "
       "The stage with the most, in red, is always one of the four shapes above."
