@@ -1,5 +1,6 @@
 import ./helpers { over }
 import ./ruler { Ruler }
+import ./stages { Part }
 
 // A made-up player, whose steps wander in size from one stage to the next.
 fn random_eye(edit rng: random.Rng) -> Ruler {
@@ -10,6 +11,15 @@ fn random_eye(edit rng: random.Rng) -> Ruler {
   }
 
   Ruler(totals.map(total => (1000.0 * total / totals[last_stage]).to_int_clamped()))
+}
+
+// A made-up player, who sees each step of one part as this many times any other.
+fn watching(part: Part, times: Int) -> Ruler {
+  totals = List.filled_by(last_stage + 1, stage => {
+    stage + (times - 1) * (stage.clamp(part.start, part.end) - part.start)
+  })
+
+  Ruler(totals.map(total => 1000 * total / totals[last_stage]))
 }
 
 // Answers as someone would who sees by `eye`, and misjudges by about `noise` levels.
@@ -28,11 +38,12 @@ fn play(eye: Ruler, noise: F64, count: Int, edit rng: random.Rng) -> Fit {
 // marks whose margin holds the truth.
 data Crowd { error: Int, covered: Int, uncertainty: Int, contradictions: F64 }
 
-fn crowd(players: Int, noise: F64, count: Int) -> Crowd {
+// Each player has a random eye, unless they all share one.
+fn crowd(players: Int, noise: F64, count: Int, shared_eye: Ruler? = none) -> Crowd {
   var rng = random.new(1)
   var error = 0, covered = 0, uncertainty = 0, contradictions = 0
   for _ in 0..players {
-    eye = random_eye(edit rng)
+    eye = shared_eye else random_eye(edit rng)
     fit = play(eye, noise, count, edit rng)
     uncertainty += fit.uncertainty()
     contradictions += fit.contradictions()
@@ -96,6 +107,13 @@ test "thirty answers find a careful player's ruler, and its margins hold nine ma
   expect careful.error <= 25
   expect careful.covered >= 90
   expect careful.uncertainty <= 60
+}
+
+test "the margins hold nine marks in ten for players who mostly watch the tail" {
+  set_time_limit(120s)
+  eye = watching(:tail, 10)
+  expect eye.marks[7] == 843
+  expect crowd(30, 50.0, 30, shared_eye: eye).covered >= 90
 }
 
 test "a careful player who keeps judging ends with a better ruler than thirty answers gave" {
