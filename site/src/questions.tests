@@ -116,6 +116,12 @@ test "the margins hold nine marks in ten for players who mostly watch the tail" 
   expect crowd(30, 50.0, 30, shared_eye: eye).covered >= 90
 }
 
+test "the margins hold nine marks in ten whichever part a player watches, up to ten times over" {
+  set_time_limit(120s)
+  eye = watching(each(Part.all), each(2, 5, 10))
+  expect crowd(60, 50.0, 30, shared_eye: eye).covered >= 90
+}
+
 test "a careful player who keeps judging ends with a better ruler than thirty answers gave" {
   var rng = random.new(5)
   eye = random_eye(edit rng)
