@@ -13,11 +13,11 @@ with test_tabs
 test "choosing a pair stretches that part of the ruler" {
   tab = open_tab("/")
   chosen = each(1, 2)
-  expect tab.texts(css("#uncertainty")) == ["±23.1%"]
-  middle = if shown_pair(tab, chosen) == (0, 10) { 599 } else { 401 }
+  expect tab.texts(css("#uncertainty")) == ["±41.0%"]
+  middle = if shown_pair(tab, chosen) == (0, 10) { 662 } else { 338 }
   pick(tab, chosen)
   expect (tab.attribute(css(".mark:nth-of-type(11)"), "style") else "").contains("{middle}px")
-  expect tab.texts(css("#uncertainty")) == ["±18.1%"]
+  expect tab.texts(css("#uncertainty")) == ["±32.2%"]
   expect tab.is_visible("Question 2 of 30")
 }
 
@@ -78,20 +78,21 @@ test "a reload asks the same question" {
 test "a contradiction is pointed out, and widens the uncertainty" {
   tab = open_with([over((0, 10), (10, 20)), over((10, 20), (0, 10))])
   expect tab.is_visible("Contradicts answer 1. It's kept, and the uncertainty has widened.")
-  expect tab.texts(css("#uncertainty"))[0] > "±18.1%"
+  expect tab.texts(css("#uncertainty"))[0] > "±32.2%"
 }
 
-// Answer 14 puts 0-6 over 16-20, and answer 12 puts 16-19 over 5-10, so 0-5 is longer than 6-10.
+// Answers 3 and 4 put 0-4 over 8-20 and 14-20 over 0-3, so 3-4 is longer than 8-14. Answer 5 puts
+// 4-6 over 13-20, so 3-6 is longer than 8-20.
 test "an answer that no ruler could agree with is pointed out, and widens the uncertainty" {
   tab = open_tab("/")
-  for number in [2, 2, 2, 2, 1, 2, 1, 2, 1, 2, 2, 1, 2, 2] { pick(tab, number) }
-  expect tab.texts(css("#uncertainty")) == ["±8.6%"]
-  expect (shown_pair(tab, 2), shown_pair(tab, 1)) == ((6, 10), (0, 5))
+  for number in [1, 1, 2, 2, 2, 2, 1] { pick(tab, number) }
+  expect tab.texts(css("#uncertainty")) == ["±17.1%"]
+  expect (shown_pair(tab, 2), shown_pair(tab, 1)) == ((10, 20), (3, 6))
   pick(tab, 2)
   expect tab.is_visible(
     "Contradicts earlier answers taken together. It's kept, and the uncertainty has widened."
   )
-  expect tab.texts(css("#uncertainty")) == ["±8.8%"]
+  expect tab.texts(css("#uncertainty")) == ["±20.3%"]
 }
 
 test "after a contradiction, the next question still has an answer that fits" {
@@ -164,12 +165,12 @@ test "the animation takes four seconds, and can be paused and scrubbed" {
   wait(1s)
   expect 9500 <= tick_in(tab, ".stages figure:last-child svg") <= 10_500
 
-  // That answer puts stage 10 at level 599.
+  // That answer puts stage 10 at level 662.
   tab.click("Play")
-  tab.type("Time", "599")
+  tab.type("Time", "662")
   wait(1s)
   expect tick_in(tab, ".stages figure:first-child svg") == 10_000
-  expect tick_in(tab, ".stages figure:last-child svg") == 11_980
+  expect tick_in(tab, ".stages figure:last-child svg") == 13_240
 }
 
 test "nothing plays by itself for someone who wants less motion" {
@@ -180,7 +181,7 @@ test "nothing plays by itself for someone who wants less motion" {
   expect tab.is_visible("Play") and tick_in(tab, ".stages figure:first-child svg") == 0
 }
 
-// One answer for the first half puts stages 8 and 9 at 491 and 547, so halfway is 8 + 9/56.
+// One answer for the first half puts stages 7 and 8 at 490 and 553, so halfway is 7 + 10/63.
 test "a friend opens a copied link, answers, and sees both halfways" {
   sender = open_with([over((0, 10), (10, 20))])
   sender.click("Friend")
@@ -193,9 +194,9 @@ test "a friend opens a copied link, answers, and sees both halfways" {
   expect tab.has_text(css(".alert"), "Aki & Bo sent you a ruler.")
   pick(tab, if shown_pair(tab, 1) == (10, 20) { 1 } else { 2 })
   tab.click("Friend")
-  expect tab.texts(css("figcaption strong")) == ["You: stage 11.8", "Aki & Bo: stage 8.2"]
-  expect tick_in(tab, ".portrait-friend svg") == 8161
-  expect tick_in(tab, ".strip-friend .middle svg") == 8161
+  expect tab.texts(css("figcaption strong")) == ["You: stage 12.8", "Aki & Bo: stage 7.2"]
+  expect tick_in(tab, ".portrait-friend svg") == 7159
+  expect tick_in(tab, ".strip-friend .middle svg") == 7159
   expect tab.is_visible("Your halfways can't be told apart yet")
 }
 
@@ -226,7 +227,7 @@ test "two friends who swap links are told the same thing, and shown the same ran
 }
 
 test "a pasted link replaces the friend, but a bad one doesn't" {
-  tab = open_with([over((0, 10), (10, 20))])
+  tab = open_with(List.filled(2, over((0, 10), (10, 20))))
   tab.click("Friend")
   tab.click("Compare with the tinker")
   expect tab.is_visible("You see the kettle coming first")
@@ -240,7 +241,7 @@ test "a pasted link replaces the friend, but a bad one doesn't" {
   expect not tab.is_visible("That isn't a whole link to a ruler.")
   tab.reload()
   tab.click("Friend")
-  expect tab.texts(css("figcaption strong")) == ["You: stage 8.2", "Your friend: stage 8.2"]
+  expect tab.texts(css("figcaption strong")) == ["You: stage 6.7", "Your friend: stage 6.7"]
 }
 
 test "a friend's ruler is still there after a look at the tinker's" {
@@ -280,7 +281,7 @@ test "nothing that's been typed or opened under Friend is lost by going elsewher
     :paste_link => {
       tab.type("Their link", tab.value("Your link"))
       tab.click("Compare")
-      expect tab.is_visible("Bo: stage 8.2")
+      expect tab.is_visible("Bo: stage 7.2")
       tab.type("Their link", "half a link")
       tab.back()
     }
@@ -323,7 +324,7 @@ test "both sides of a contradiction are listed" {
   stated = tab.texts(css("#uncertainty"))[0]
   tab.click("Answers")
   expect tab.texts(css(".verdict")) == ["Fits", "Contradicts answer 1"]
-  expect tab.texts(css(".after")) == ["±18.1%", stated]
+  expect tab.texts(css(".after")) == ["±32.2%", stated]
   expect tick_in(tab, "tr:has(.danger) > :nth-child(2) svg:last-child") == 20_000
   expect tick_in(tab, "tr:has(.danger) > :nth-child(3) svg:first-child") == 0
 }

@@ -7,10 +7,11 @@ import ./answers { Answer, Pair }
 import ./matrix { Matrix }
 import ./stages { Stage, last_stage }
 
-// At the outset, a step is thought to be within about a factor of two of the average, and to be
-// like the few steps on either side of it.
-const prior_variance = 0.45
-const prior_reach = 3.0
+// At the outset, a step is thought to be within about a factor of three of the average, and to be
+// like the few steps on either side of it. That leaves room for someone who sees one part's steps
+// as ten times the others.
+const prior_variance = 1.1
+const prior_reach = 4.0
 
 // The noise in a judgment, as a share of the ruler. Longer pairs are harder to weigh.
 const base_noise = 0.03
@@ -21,6 +22,10 @@ const slip_rate = 0.03
 
 // The share of the certainty gained so far that the most blatant contradiction takes back.
 const worst_setback = 0.2
+
+// The share of the steps' unevenness that it takes back too. Otherwise a guesser's steps would
+// wander until one was nearly the whole ruler, which leaves no room for any mark to be in doubt.
+const worst_leveling = 0.4
 
 pub type Belief { log_steps: List<F64>, covariance: Matrix }
 
@@ -38,8 +43,8 @@ fn prior_covariance(i: Int, j: Int) -> F64 {
   prior_variance * (-F64((i - j).abs()) / prior_reach).exp()
 }
 
-// Every answer pulls the steps its way, but one that's a setback costs certainty where another
-// would add to it.
+// Every answer pulls the steps its way, but one that's a setback also undoes some of what was
+// learned, and costs certainty where another would add to it.
 pub fn Belief.learn(edit self, answer: Answer, is_setback: Bool) {
   (lead, slopes) =
     @weighted_sum(step => weight_in(answer.more, step) - weight_in(answer.less, step))
@@ -47,12 +52,19 @@ pub fn Belief.learn(edit self, answer: Answer, is_setback: Bool) {
   variance = matrix.dot(slopes, pull) + noise_variance(answer.more, answer.less)
   z = lead / variance.sqrt()
   (shift, shrink) = correction(z)
-  setback = setback_at(z)
+  blatancy = blatancy_at(z)
 
-  for step in 0..last_stage { @log_steps[step] += pull[step] * shift / variance.sqrt() }
+  for step in 0..last_stage {
+    if is_setback { @log_steps[step] *= 1.0 - worst_leveling * blatancy }
+    @log_steps[step] += pull[step] * shift / variance.sqrt()
+  }
+
   @covariance = matrix.square(last_stage, (i, j) => {
     before = @covariance[i][j]
-    if is_setback { return before + setback * (prior_covariance(i, j) - before) }
+    if is_setback {
+      return before + worst_setback * blatancy * (prior_covariance(i, j) - before)
+    }
+
     before - pull[i] * pull[j] * shrink / variance
   })
 }
@@ -99,7 +111,7 @@ fn correction(z: F64) -> (F64, F64) {
 }
 
 // Anyone wavers on a close call, so that costs far less than contradicting what was plain.
-fn setback_at(z: F64) -> F64 { worst_setback * (1.0 - chance_of(z)).powi(6) }
+fn blatancy_at(z: F64) -> F64 { (1.0 - chance_of(z)).powi(12) }
 
 fn chance_of(z: F64) -> F64 { (-z / 2.0.sqrt()).erfc() / 2.0 }
 

@@ -8,8 +8,9 @@ import ./ruler { Level, Ruler, full_length }
 import ./spacing { are_consistent, fewer_are_consistent, reversals_and_circles_are_inconsistent }
 import ./stages { Stage, last_stage }
 
-// A margin of this many standard deviations holds the true place nine times in ten.
-const deviations_in_margin = 1.645
+// A margin has to hold the true place nine times in ten. That would take 1.645 standard deviations
+// if the statistics were exact, but they blur the edges of a part that someone watches.
+const deviations_in_margin = 1.8
 
 // A contradiction adds at least this much to a margin, which is enough to show on the page.
 const least_widening = 2

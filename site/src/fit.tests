@@ -10,8 +10,8 @@ test "an answer stretches the pair that was chosen, and narrows the uncertainty"
   early = Fit.of([over((0, 10), (10, 20))])
   late = Fit.of([over((10, 20), (0, 10))])
 
-  // By hand, the middle moves about 0.72 of its first standard deviation, which is near 140.
-  expect 590 <= early.ruler.marks[10] <= 610
+  // By hand, the middle moves about 0.72 of its first standard deviation, which is near 228.
+  expect 655 <= early.ruler.marks[10] <= 675
   expect early.ruler.marks[10] + late.ruler.marks[10] == 1000
   expect early.uncertainty() < Fit().uncertainty()
 }

@@ -106,7 +106,7 @@ test "thirty answers find a careful player's ruler, and its margins hold nine ma
   careful = crowd(30, 50.0, 30)
   expect careful.error <= 25
   expect careful.covered >= 90
-  expect careful.uncertainty <= 60
+  expect careful.uncertainty <= 80
 }
 
 test "the margins hold nine marks in ten for players who mostly watch the tail" {
