@@ -1,3 +1,5 @@
+import test_tabs { css }
+import ./browsing { open_with, shown_pair }
 import ./helpers { over }
 import ./ruler { Ruler }
 import ./stages { Part }
@@ -167,6 +169,55 @@ test "every question that's put to guessers and careful players has an answer th
       fit.record(entry.answer)
     }
   }
+}
+
+// Each step is said to be longer than all those before it, so choosing a question's earlier pair is
+// a contradiction. A long run of those widens every margin alike, which keeps a tie.
+fn cornered_with_a_tie() -> Fit {
+  var rng = random.new(6)
+  start = Fit.of(List.filled_by(last_stage - 1, i => over((i + 1, i + 2), (0, i + 1))))
+  questions = questions_showing(10)
+  loop {
+    var fit = start
+    for _ in 0..300 {
+      fit.record(questions[rng.below(questions.size)].answer(:first))
+    }
+
+    if fit.margins.count(margin => margin == fit.uncertainty()) == 2 { return fit }
+  }
+}
+
+fn use_up(edit fit: Fit, stage: Stage) {
+  for question in questions_showing(stage) { fit.record(question.answer(:first)) }
+}
+
+test "a question with no answer that fits waits until each least certain stage is used up" {
+  set_time_limit(120s)
+  var fit = cornered_with_a_tie()
+  earlier = fit.least_certain_stage()
+  later = fit.margins.find_last_where(margin => margin == fit.uncertainty()) else panic("none")
+  for stage in [earlier, later] {
+    question = next_question(fit)
+    expect question.has_fitting_answer(fit) and question.least_certain_stage(fit) == stage
+    use_up(edit fit, stage)
+  }
+
+  last_resort = next_question(fit)
+  expect not last_resort.has_fitting_answer(fit) and last_resort.shows(earlier)
+}
+
+test "the red mark moves to the stage that's asked about, once one that ties is used up"
+    with test_tabs {
+  set_time_limit(120s)
+  var fit = cornered_with_a_tie()
+  earlier = fit.least_certain_stage()
+  use_up(edit fit, earlier)
+  tab = open_with(fit.entries.map(entry => entry.answer))
+  (first, second) = (shown_pair(tab, 1), shown_pair(tab, 2))
+  red = [first.0, first.1, second.0, second.1].filter(
+    stage => tab.count(css(".asking:nth-of-type({stage + 1})")) == 1
+  )
+  expect red.size == 1 and red[0] != earlier and fit.margins[red[0]] == fit.uncertainty()
 }
 
 // Close calls are the hardest case for the search, which would panic here if it went wrong.
