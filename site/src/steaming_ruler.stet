@@ -29,7 +29,7 @@ pub view SteamingRuler(fit: Fit, asking_at: Stage) {
 
 // The height goes by the square root, so that small margins show and large ones still fit.
 fn wisp(margin: Int) -> Text {
-  bend = F64(margin).sqrt() * 1.6
+  bend = F64(margin).sqrt() * 1.2
   rise = bend.to_fixed(1)
   "M0 0q{(bend / 3.0).to_fixed(1)} -{(bend / 2.0).to_fixed(1)} 0 -{rise}t0 -{rise}t0 -{rise}"
 }
