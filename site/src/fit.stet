@@ -130,7 +130,6 @@ pub fn Fit.verdict_on(self, answer: Answer) -> Verdict {
   // Someone who answers by any one ruler may defy the fitted one, but their answers all stand.
   claim if are_consistent(answers_in(@entries) + [answer]) { result.stands() }
 
-  proof reversals_and_circles_are_inconsistent(answers_in(@entries), answer)
   proof reversals_and_circles_are_inconsistent(standing(@entries), answer)
   proof fewer_are_consistent(standing(@entries) + [answer], answers_in(@entries) + [answer])
   if @entries.find_last_where(entry => entry.is_reversed_by(answer)) is some(index) {

@@ -154,9 +154,7 @@ fn questions_showing(stage: Stage) -> List<Question> {
       if it.is_listed_under(stage) and pairs[..done].has(it.first) { questions.has(it) }
     }
 
-    spec before = questions
     for at, second in pairs {
-      invariant every it in before { questions.has(it) }
       invariant every it: Question {
         if it.is_listed_under(stage) and it.first == first and pairs[..at].has(it.second) {
           questions.has(it)
@@ -182,10 +180,6 @@ fn all_pairs() -> List<Pair> {
 
   var pairs = List<Pair>()
   for from in 0..=last_stage - fewest_steps {
-    invariant every it: Pair {
-      pairs.has(it) == (it.steps() >= fewest_steps and it.from < from)
-    }
-
     for to in from + fewest_steps..=last_stage {
       invariant every it: Pair {
         pairs.has(it)
