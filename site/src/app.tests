@@ -95,7 +95,7 @@ test "an answer that no ruler could agree with is pointed out, and widens the un
   expect tab.texts(css("#uncertainty")) == ["±20.3%"]
 }
 
-test "after a contradiction, the next question still has an answer that fits" {
+test "after eight careless clicks, the next question still has an answer that fits" {
   set_time_limit(120s)
   feedback = [1, 2].map(last => {
     tab = open_tab("/", browser: "ending in {last}")

@@ -53,6 +53,7 @@ fn Question.has_fitting_answer(self, fit: Fit) -> Bool {
   fit.verdict_on(@answer(:first)) == :fits or fit.verdict_on(@answer(:second)) == :fits
 }
 
+// Claims use this in place of `has_fitting_answer`, whose search isn't proved to return.
 spec fn Question.is_fair(self, fit: Fit) -> Bool {
   fit.would_fit(@answer(:first)) or fit.would_fit(@answer(:second))
 }

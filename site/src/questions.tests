@@ -158,6 +158,17 @@ test "however long they go on, guessers are half again as uncertain as careful p
   expect 2 * crowd(12, 1_000_000.0, count).uncertainty >= 3 * crowd(12, 50.0, count).uncertainty
 }
 
+test "a slip among the saved answers leaves a question that has an answer that fits" {
+  fit = Fit.of([
+    over((0, 10), (10, 20)), over((11, 20), (0, 6)), over((13, 20), (1, 7)),
+    over((15, 19), (5, 14)), over((15, 20), (0, 7)), over((16, 20), (0, 9)),
+    over((17, 20), (4, 14)), over((18, 20), (0, 12)),
+  ])
+  expect not fit.entries[7].verdict.stands()
+  expect fit.verdict_on(over((0, 10), (18, 20))) == :fits
+  expect next_question(fit).has_fitting_answer(fit)
+}
+
 test "every question that's put to guessers and careful players has an answer that fits" {
   set_time_limit(120s)
   var rng = random.new(4)
