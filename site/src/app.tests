@@ -219,6 +219,12 @@ test "two friends who swap links are told the same thing, and shown the same ran
   expect ranges.size == 2 and ranges[0] != ranges[1]
   expect bo.texts(css("figcaption .caption")) == ranges.reversed()
 
+  // They're shown the same differing stages, and the same one is named.
+  expect aki.count(css(".differs")) > 0
+  for target in [css("#differing"), css(".clearest h4")] {
+    expect aki.texts(target).size == 1 and aki.texts(target) == bo.texts(target)
+  }
+
   // The range is the one that's shown under Halfway.
   aki.click("Halfway")
   bounds = aki.texts(css(".bound figcaption"))

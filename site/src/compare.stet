@@ -7,6 +7,7 @@ import ./pacing { Order, Pacing }
 import ./player
 import ./sharing
 import ./theater { Theater }
+import ./two_rulers { TwoRulers }
 import ./wording
 
 // What's been typed is kept here, so that it outlasts a visit to another screen.
@@ -34,6 +35,7 @@ pub view Compare() {
       <h2>{headline(@yours.halfway_against(friend), friend.name)}</h2>
       <div class="portraits"><Portrait pacing={@yours}/> <Portrait pacing={friend}/></div>
     </section>
+    <TwoRulers upper={@yours} lower={friend}/>
     <Theater pacings={[@yours, friend]}/>
   }
   <div class="halves"><SendRuler/> <ReceiveRuler/></div>

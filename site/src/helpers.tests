@@ -1,6 +1,21 @@
 import ./answers { Answer, Pair }
+import ./pacing { Pacing }
+import ./ruler { Ruler }
 
 // The answer that the first pair of stages differs more than the second.
 pub fn over(more: (Int, Int), less: (Int, Int)) -> Answer {
   Answer { more: Pair { from: more.0, to: more.1 }, less: Pair { from: less.0, to: less.1 } }
+}
+
+// Two friends whose halfways are both stage 10, though their rulers part before it.
+pub fn cy() -> Pacing { friend("Cy", List.filled_by(21, stage => 50 * stage), 40) }
+
+pub fn di(margin: Int = 50) -> Pacing {
+  early: List<Int> = [0, 80, 160, 240, 320, 400, 420, 440, 460, 480, 500]
+  friend("Di", early + List.filled_by(10, step => 550 + 50 * step), margin)
+}
+
+fn friend(name: Str, marks: [Int], margin: Int) -> Pacing {
+  margins = List.filled_by(21, stage => if 0 < stage < 20 { margin } else { 0 })
+  Pacing { name, tint: :friend, ruler: Ruler(marks), margins }
 }

@@ -10,6 +10,7 @@ pub table Tint | color: Literal {
 }
 
 pub data Pacing { name: Text, tint: Tint, ruler: Ruler, margins: List<Int> }
+  where margins.size == last_stage + 1
 
 pub fn Pacing.yours(fit: Fit) -> Pacing {
   claim result.ruler == fit.ruler and result.uncertainty() == fit.uncertainty()

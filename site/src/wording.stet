@@ -1,6 +1,6 @@
 // How numbers and verdicts are put into words.
 import ./fit { Verdict }
-import ./stages { Tick, ticks_per_stage }
+import ./stages { Stage, Tick, ticks_per_stage }
 
 pub fn percent(level: Int) -> Text { "{level / 10}.{level % 10}%" }
 
@@ -19,6 +19,16 @@ pub fn verdict(verdict: Verdict) -> Text {
 pub fn stage(tick: Int) -> Text {
   tenths = tenths_of_stage(tick)
   "{tenths / 10}.{tenths % 10}"
+}
+
+pub fn stages(numbers: [Stage]) -> Text {
+  "{if numbers.size == 1 { "stage" } else { "stages" }} {series(numbers.map(it => "{it}"))}"
+}
+
+// As in "4, 5 and 6".
+pub fn series(words: [Text]) -> Text {
+  if words.size < 2 { return words.join("") }
+  "{words[..words.size - 1].join(", ")} and {words[words.size - 1]}"
 }
 
 fn tenths_of_stage(tick: Int) -> Int { (tick * 10 + ticks_per_stage / 2) / ticks_per_stage }
