@@ -34,19 +34,19 @@ pub fn read(text: Str) -> Saved? {
     and (json.means_strictly(json.unmarked(text), saved) or saved.damaged == [text])
 
   json.decode_strict<Saved>(text) catch _ {
-    Saved { answers: answers_within(text), damaged: [text] }
+    Saved { answers: wholes_within<Answer>(text), damaged: [text] }
   }
 }
 
-// Tries each matching pair of braces, so that damage elsewhere can't hide an answer that's whole.
-fn answers_within(text: Str) -> List<Answer> {
-  var answers = List<Answer>(), openings = List<Int>()
+// Tries each matching pair of braces, so that damage elsewhere can't hide a record that's whole.
+pub fn wholes_within<T: Json + Owned>(text: Str) -> List<T> {
+  var wholes = List<T>(), openings = List<Int>()
   for at, byte in text.bytes {
     if byte == '{' { openings.push(at) }
     if byte == '}' and openings.pop() is some(start) {
-      if json.try_decode<Answer>(text[start..at + 1]) is some(answer) { answers.push(answer) }
+      if json.try_decode<T>(text[start..at + 1]) is some(whole) { wholes.push(whole) }
     }
   }
 
-  answers
+  wholes
 }

@@ -23,7 +23,7 @@ pub fn read_link(link: Str) -> Pacing? {
   read_pacing(name, try url.find_param(query, "marks"), try url.find_param(query, "margins"))
 }
 
-fn read_pacing(name: Str, marks_text: Str, margins_text: Str) -> Pacing? {
+pub fn read_pacing(name: Str, marks_text: Str, margins_text: Str) -> Pacing? {
   // A ruler is accepted exactly when it's whole, and it's never mended.
   claim (result is not none)
     == (read_levels(marks_text) is some(levels)
@@ -58,7 +58,7 @@ pub proof fn friends_agree(one: Fit, other: Fit) {
       .agrees_with(Pacing.yours(other).halfway_against(from_one))
 }
 
-fn write_levels(levels: [Int]) -> Text {
+pub fn write_levels(levels: [Int]) -> Text {
   require levels.size > 0 and levels.all(level => level >= 0)
   claim lists(result, levels.map(level => min(level, full_length)))
 

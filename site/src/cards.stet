@@ -1,0 +1,53 @@
+// What's saved of a person, apart from their answers, and how it's read back.
+import json { Json }
+import unicode
+import ./pacing { Pacing }
+import ./saved
+import ./sharing { longest_name }
+
+// A kept friend's two lists, written as they are in a link.
+pub data KeptRuler { marks: Text, margins: Text }
+pub KeptRuler is Json
+
+// `damaged` holds any saved text that couldn't be read in full, so that saving doesn't destroy it.
+pub data Card { name: Text, ruler: KeptRuler? = none, damaged: List<Text> = [] }
+pub Card is Json { is_saved = true }
+
+pub fn KeptRuler.of(pacing: Pacing) -> KeptRuler {
+  KeptRuler {
+    marks: sharing.write_levels(pacing.ruler.marks),
+    margins: sharing.write_levels(pacing.margins),
+  }
+}
+
+pub fn KeptRuler.pacing(self, name: Str) -> Pacing? { sharing.read_pacing(name, @marks, @margins) }
+
+pub fn is_name(text: Str) -> Bool {
+  unicode.trim(text) == text and 1 <= text.char_count() <= longest_name
+}
+
+// A name that can't be rescued is left empty.
+pub fn read(text: Str) -> Card {
+  // A text is either understood or kept whole.
+  claim json.means_strictly(json.unmarked(text), result) or result.damaged == [text]
+
+  card = json.decode_strict<Card>(text) catch _ { return rescued_from(text) }
+  if is_name(card.name) { card } else { rescued_from(text) }
+}
+
+fn rescued_from(text: Str) -> Card {
+  ruler = saved.wholes_within<KeptRuler>(text).first()
+  Card { name: name_within(text) else "", ruler, damaged: [text] }
+}
+
+// A name may have quotation marks in it, so each one is tried as its end.
+fn name_within(text: Str) -> Text? {
+  rest = try text.cut_text(`"name":`).1
+  for at, byte in rest.bytes {
+    if byte == '"' and json.try_decode<Text>(rest[..at + 1]) is some(name) {
+      return if is_name(name) { name } else { none }
+    }
+  }
+
+  none
+}

@@ -1,0 +1,134 @@
+// Who is in this browser, where each of them is saved, and who may join.
+//
+// No saved text is about more than one person. So damage can't mix two people up, erasing someone
+// leaves no copy among the others, and an answer is saved without reading anyone else's.
+import unicode
+import ./cards { Card }
+import ./pacing { Pacing }
+import ./sharing { longest_name }
+
+pub const most_people = 24
+
+// A person's id is the key of their card, as in "player/2/TOKEN". The number gives the order in
+// which they came, and the token keeps a newcomer from being taken for someone who was removed.
+pub const first_id = "player/1"
+pub const first_name = "Player 1"
+
+pub table Role | label: Str {
+  player       | "Player"
+  friend       | "Friend"
+}
+
+// The first player's answers are where they were before there were players.
+pub fn answers_key(id: Str) -> Text {
+  if id == first_id { "answers" } else { "answers/{id}" }
+}
+
+// Earlier versions left copies of the first player's answers under two more keys.
+pub fn old_copies(id: Str) -> List<Text> {
+  if id == first_id { ["answers.replaced", "answers.unread"] } else { [] }
+}
+
+// A player is found by their answers too, so that losing a card doesn't lose those.
+pub fn ids_among(keys: [Text]) -> List<Text> {
+  var ids = Set<Text>()
+  for key in keys {
+    id = if key == "answers" { first_id } else { key.strip_prefix("answers/") else key }
+    if role_of(id) is not none { ids.add(id) }
+  }
+
+  if not ids.any(id => role_of(id) == :player) { ids.add(first_id) }
+  ids.keys().sorted_by(id => number_of(id))
+}
+
+fn role_of(id: Str) -> Role? { Role.from_name(id.cut('/').0) }
+
+fn number_of(id: Str) -> u32 { u32.of(id.cut('/').1?.cut('/').0.to_int() else 0) else 0 }
+
+pub data Person { key id: Text, role: Role, card: Card }
+
+pub fn Person.name(self) -> Str { @card.name }
+
+pub fn Person.kept_pacing(self) -> Pacing? { @card.ruler?.pacing(@card.name) }
+
+pub fn Person.is_damaged(self) -> Bool {
+  not @card.damaged.is_empty() or (@role == :friend and @kept_pacing() is none)
+}
+
+pub fn is_same_name(one: Str, other: Str) -> Bool {
+  unicode.name_key(one) == unicode.name_key(other)
+}
+
+pub type Refusal =
+  | blank
+  | too_long
+  | taken(by: Text, role: Role)
+  | full
+  | last_player
+  | gone
+  | unsaved
+
+// The people are in the order that they came.
+pub type Roster { pub readonly people: List<Person> }
+  claim every later in 0..@people.size {
+    every earlier in 0..later {
+      not is_same_name(@people[earlier].name(), @people[later].name())
+    }
+  }
+
+// Takes each id with the text of its card. Someone who has no name, or an earlier person's, gets
+// one like "Player 1".
+pub fn Roster.of(texts: [(Text, Text?)]) -> Roster {
+  found = texts.map(((id, text)) => Person {
+    id,
+    role: role_of(id) else panic("an id begins with a role"),
+    card: text.map(it => cards.read(it)) else Card { name: "" },
+  })
+
+  var people = List<Person>()
+  for person in found {
+    var named = copy person, number = Int(number_of(person.id))
+    while named.name().is_empty() or has_name(people, named.name()) {
+      stand_in = "{person.role.label} {number}"
+      if not has_name(found, stand_in) { named.card.name = stand_in }
+      number += 1
+    }
+
+    people.push(named)
+  }
+
+  Roster { people }
+}
+
+fn has_name(people: [Person], name: Str) -> Bool {
+  people.any(person => is_same_name(person.name(), name))
+}
+
+pub fn Roster.find(self, id: Str) -> Person? { @people.first_where(person => person.id == id) }
+
+pub fn Roster.players(self) -> List<Person> { @people.filter(person => person.role == :player) }
+
+pub fn Roster.next_id(self, role: Role, token: Str) -> Text {
+  latest = @people.map(person => Int(number_of(person.id))).max() else 0
+  "{role.name}/{latest + 1}/{token}"
+}
+
+// The name that someone gets for what was typed. `id` is theirs, or none if they're new here.
+pub fn Roster.name_for(self, id: Str?, typed: Str) -> Text fails Refusal {
+  spec trimmed = unicode.trim(typed)
+  claim succeeds
+    == (1 <= trimmed.char_count() <= 30
+      and (id is not none or @people.size < 24)
+      and every other in @people { other.id == id or not is_same_name(other.name(), trimmed) })
+  claim if succeeds { result == trimmed }
+
+  name = unicode.trim(typed)
+  if name.char_count() == 0 { fail Refusal.blank }
+  if name.char_count() > longest_name { fail Refusal.too_long }
+  if @people.first_where(it => it.id != id and is_same_name(it.name(), name)) is some(other) {
+    fail Refusal.taken(other.name(), other.role)
+  }
+
+  if id is none and @people.size >= most_people { fail Refusal.full }
+  name
+}
