@@ -6,16 +6,24 @@ import ./compare { Compare, Invitation }
 import ./creature { Creature }
 import ./history { History }
 import ./judge { Judge }
+import ./people
 import ./player
 import ./questions { Choice }
 import ./results { Results }
-import ./saved { Saved }
+import ./turn_bar { TurnBar }
+import ./wording
 
-// On every screen, what's saved only changes after an answer is added, or once the player has
-// agreed to erase it. That `player.choose` saves the list that it added to is only tested.
-claim never uses Storage.set except [player.choose, player.start_over]
-claim before player.start_over() { dialog.confirm returned true }
-claim before Storage.set(_, _, _) { Saved.add called or dialog.confirm returned true }
+// On every screen, these are the only ways in which what's saved can change. people.stet says which
+// keys each of them may touch.
+claim never uses Storage.set except [
+  people.add_answer,
+  people.start_over,
+  people.add_player,
+  people.rename,
+  player.save_turn,
+]
+
+claim before people.start_over(_) { dialog.confirm returned true }
 
 // This is the usual limit on a system's double click, and the one that Stet's own controls use.
 const double_click_time = 500ms
@@ -62,6 +70,7 @@ view Page() {
         "In an old Japanese tale, a tanuki turns into a teakettle. When is it halfway there? That depends on who's looking."
       </p>
     </header>
+    <TurnBar/>
     <tabs.Tabs
       id="screens"
       aria-label="Screens"
@@ -74,16 +83,17 @@ view Page() {
     <tabs.Panel id="screens" class="screen">
       <StorageWarnings/>
       match @screen {
+        _ if player.person is none => <Removed/>
         :judge => {
           <Invitation/>
           <Judge on.choose={choose(value)}/>
         }
         // Start over is there, and damaged text can be erased even if it held no whole answer.
-        :answers if player.has_damage => <History/>
+        :answers if player.has_damage => <History key={player.id}/>
         _ if player.answer_count == 0 => <NothingYet/>
         :halfway => <Results on.compare={show(:friend)} on.refine={show(:judge)}/>
         :friend => <Compare/>
-        :answers => <History/>
+        :answers => <History key={player.id}/>
       }
     </tabs.Panel>
     <toasts.ToastList/>
@@ -92,9 +102,10 @@ view Page() {
 }
 
 view StorageWarnings() {
-  if player.is_unsaved {
+  if not people.with_unsaved_changes.is_empty() {
+    names = wording.series(people.with_unsaved_changes.map(it => it.card.name))
     <p class="alert warning" role="alert">
-      "Your latest changes couldn't be saved in this browser. "
+      "The latest changes for {names} couldn't be saved in this browser. "
       "They'll be lost if you close or reload this tab."
     </p>
   }
@@ -104,6 +115,13 @@ view StorageWarnings() {
       "and your ruler is made from the answers that could."
     </p>
   }
+}
+
+view Removed() {
+  <section class="plate nothing-yet" role="alert">
+    <h2>"{player.name} was removed in another tab"</h2>
+    <p>"Choose a player above, or add one, to go on."</p>
+  </section>
 }
 
 view NothingYet() {

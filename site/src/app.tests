@@ -2,7 +2,7 @@ import json
 import random
 import test_tabs { css, open_tab, wait }
 import ./answers { Answer }
-import ./browsing { open_with, pick, play_as_tail_watcher, saved_in, shown_pair, tick_in }
+import ./browsing { open_with, pick, play_as_tail_watcher, rename, saved_in, shown_pair, tick_in }
 import ./helpers { over }
 import ./pacing { Pacing }
 import ./saved { Saved }
@@ -185,7 +185,7 @@ test "nothing plays by itself for someone who wants less motion" {
 test "a friend opens a copied link, answers, and sees both halfways" {
   sender = open_with([over((0, 10), (10, 20))])
   sender.click("Friend")
-  sender.type("Your name", "Aki & Bo")
+  rename(sender, "Aki & Bo")
   sender.click("Copy link")
   link = sender.value("Your link")
   expect link.starts_with("http") and sender.copied() == link
@@ -205,7 +205,7 @@ test "two friends who swap links are told the same thing, and shown the same ran
   bo = open_with(List.filled(10, over((16, 20), (0, 12))), browser: "other")
   for (tab, name) in [(aki, "Aki"), (bo, "Bo")] {
     tab.click("Friend")
-    tab.type("Your name", name)
+    rename(tab, name)
   }
 
   for (tab, friend) in [(aki, bo), (bo, aki)] {
@@ -262,7 +262,7 @@ test "a friend's ruler is still there after a look at the tinker's" {
 test "a name that's been typed is still in the link after another answer" {
   tab = open_with([over((0, 10), (10, 20))])
   tab.click("Friend")
-  tab.type("Your name", "Aki")
+  rename(tab, "Aki")
   tab.click("Judge")
   pick(tab, 1)
   tab.click("Friend")
@@ -276,7 +276,7 @@ test "nothing that's been typed or opened under Friend is lost by going elsewher
   tab = open_with([over((0, 10), (10, 20))])
   tab.visit(link_to(Pacing.original(), "Aki", "/"))
   tab.click("Friend")
-  tab.type("Your name", "Bo")
+  rename(tab, "Bo")
   match each(Detour.all) {
     :open_tinker => {
       tab.type("Their link", "half a link")
@@ -299,7 +299,7 @@ test "nothing that's been typed or opened under Friend is lost by going elsewher
   }
 
   expect tab.is_visible("Aki: stage 10.0")
-  expect (tab.value("Your name"), tab.value("Their link")) == ("Bo", "half a link")
+  expect tab.value("Your link").contains("?name=Bo&") and tab.value("Their link") == "half a link"
 }
 
 test "a damaged link says so, and the questions still work" {
@@ -391,12 +391,12 @@ test "a player whose saved text held no whole answer can start over" {
   expect tab.count(css(".alert")) == 0 and tab.is_visible("Start judging")
 }
 
-// A slot makes such a copy when it saves over a text that it wouldn't have written itself.
+// Earlier versions made such a copy when they saved over a text that they wouldn't have written.
 test "starting over erases the copy that was kept of an earlier save" {
   tab = open_tab("/")
   tab.store(
     :local,
-    "answers",
+    "answers.replaced",
     `{ "answers": [{"more":{"from":0,"to":9},"less":{"from":12,"to":20}}] }`,
   )
   pick(tab, 1)

@@ -2,6 +2,7 @@
 import json
 import test_tabs { BrowserTab, css, open_tab, wait }
 import ./answers { Answer }
+import ./cards { Card }
 import ./saved { Saved }
 
 pub fn open_with(answers: List<Answer>, browser: Str = "tab") -> BrowserTab {
@@ -14,6 +15,35 @@ pub fn open_with(answers: List<Answer>, browser: Str = "tab") -> BrowserTab {
 pub fn saved_in(tab: BrowserTab) -> Saved {
   json.try_decode<Saved>(tab.stored(:local, "answers") else "")
     else panic("nothing readable is saved")
+}
+
+// The answers that are saved for the player of this name.
+pub fn answers_of(tab: BrowserTab, name: Str) -> List<Answer> {
+  id = tab.stored_keys(:local).first_where(key => {
+    json.try_decode<Card>(tab.stored(:local, key) else "")?.name == name
+  }) else panic("{name} isn't saved")
+
+  text = tab.stored(:local, if id == "player/1" { "answers" } else { "answers/{id}" }) else "\{}"
+  json.try_decode<Saved>(text)?.answers else panic("{name}'s answers can't be read")
+}
+
+pub fn turn_in(tab: BrowserTab) -> Text { tab.texts(css("#turn strong")).join("") }
+
+pub fn switch_to(tab: BrowserTab, name: Str) {
+  tab.click(css("#turn"))
+  tab.click(css(".option", text: name))
+}
+
+pub fn add_player(tab: BrowserTab, name: Str) {
+  tab.click("Add player")
+  tab.type("Name", name)
+  tab.press("enter")
+}
+
+pub fn rename(tab: BrowserTab, name: Str) {
+  tab.click("Rename")
+  tab.type("Name", name)
+  tab.press("enter")
 }
 
 // The two stages that are drawn on a button.
@@ -31,6 +61,10 @@ pub fn tick_in(tab: BrowserTab, selector: Str) -> Int {
 pub fn pick(tab: BrowserTab, number: Int) {
   tab.click("Pair {number} differs more")
   wait(1s)
+}
+
+pub fn answer_with(tab: BrowserTab, pair: (Int, Int)) {
+  pick(tab, [1, 2].first_where(it => shown_pair(tab, it) == pair) else panic("that pair isn't shown"))
 }
 
 // Plays a round as someone who sees each of the first five steps as three times as big as a later

@@ -5,13 +5,13 @@ import widgets/toasts
 import ./creature { Creature }
 import ./pacing { Order, Pacing }
 import ./player
+import ./roster { first_name }
 import ./sharing
 import ./theater { Theater }
 import ./two_rulers { TwoRulers }
 import ./wording
 
 // What's been typed is kept here, so that it outlasts a visit to another screen.
-var own_name = ""
 var pasted = ""
 
 live friend = sharing.read_link(router.url)
@@ -65,7 +65,8 @@ view Portrait(pacing: Pacing) {
 
 view SendRuler() {
   var page_address = "{window.origin}{router.url}"
-  live link = sharing.link_to(@yours, @own_name, @page_address)
+  live name = if player.name == first_name { "" } else { player.name }
+  live link = sharing.link_to(@yours, @name, @page_address)
 
   action copy_link() {
     skip if running
@@ -82,10 +83,13 @@ view SendRuler() {
 
   <form class="plate stack" on.submit={copy_link()}>
     <h3>"Send your ruler"</h3>
-    <label>
-      "Your name"
-      <input maxlength={sharing.longest_name} placeholder="Optional" value={edit @own_name}/>
-    </label>
+    <p class="caption">
+      if @name.is_empty() {
+        "It goes with no name, unless you rename {first_name}."
+      } else {
+        "It goes with your name, {@name}."
+      }
+    </p>
     <label>"Your link" <input readonly value={@link}/></label>
     <button class="primary">"Copy link"</button>
   </form>

@@ -5,6 +5,7 @@ import widgets/dialog
 import ./answers { Pair }
 import ./creature { Creature }
 import ./fit { Entry }
+import ./people
 import ./player
 import ./stages { ticks_per_stage }
 import ./wording
@@ -23,9 +24,11 @@ fn rows_of(entries: [Entry]) -> List<Row> {
 action ask_to_start_over() {
   skip if running
 
-  detail = "All of your answers will be erased from this browser."
-  if await dialog.confirm("Start over?", detail: detail, accept: "Erase", is_destructive: true) {
-    player.start_over()
+  id = player.id
+  title = "Start over as {player.name}?"
+  detail = "All of {player.name}'s answers will be erased from this browser, and nobody else's."
+  if await dialog.confirm(title, detail: detail, accept: "Erase", is_destructive: true) {
+    people.start_over(id)
   }
 }
 

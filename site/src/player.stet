@@ -1,28 +1,45 @@
-// The player's answers, which are all that's saved, and what follows from them.
-import storage
+// Whose turn it is in this tab, and what follows from their answers.
 import ./fit { Fit }
+import ./people
 import ./questions { Choice, next_question }
-import ./saved { Saved }
+import ./saved
 
 pub const answers_in_round = 30
 
-// The slot's own notice of a failed save only comes once, so the page draws `is_unsaved` instead.
-live slot = storage.slot("answers", Saved(), from_text: saved.read, shows_notice: false)
+pub var id = Storage.get(:session, "turn") else earliest_id()
 
-pub live fitted = Fit.of(@slot.value.answers)
+// This is none once another tab has removed the player.
+pub live person = people.all.players().first_where(it => it.id == @id)
+
+// The name outlasts a removal, so that the page can say who has gone.
+pub var name = "This tab's player"
+
+live answers_text = people.answers_text(@id)
+live own = saved.read_or_new(@answers_text)
+
+pub live fitted = Fit.of(@own.answers)
 pub live question = next_question(@fitted)
-pub live answer_count = @slot.value.answers.size
-pub live has_damage = not @slot.value.damaged.is_empty()
-pub live is_unsaved = @slot.has_failed
+pub live answer_count = @own.answers.size
+pub live has_damage = not @own.damaged.is_empty() or @person?.is_damaged() == true
 
-pub fn choose(choice: Choice) {
-  answer = @question.answer(choice)
-  @slot.change(it => it.add(answer))
+task follow_name {
+  restart on @person
+
+  if @person is some(person) { @name = person.name() }
 }
 
-pub fn start_over() {
-  @slot.set(Saved())
+// If this can't be saved, the turn just won't outlast a reload.
+pub task save_turn {
+  restart on @id
 
-  // A slot keeps copies of texts that it has saved over, and those hold answers too.
-  for key in ["answers.replaced", "answers.unread"] { _ = Storage.set(:local, key, none) }
+  _ = Storage.set(:session, "turn", @id)
 }
+
+fn earliest_id() -> Text { people.all.players().first()?.id else panic("there's always a player") }
+
+pub fn give_turn(id: Str) {
+  people.catch_up()
+  @id = id
+}
+
+pub fn choose(choice: Choice) { people.add_answer(@id, @question.answer(choice)) }

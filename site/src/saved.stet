@@ -1,4 +1,4 @@
-// What's saved in the browser, and how it's read back.
+// What's saved of one player's answers, and how it's read back.
 import json { Json }
 import ./answers { Answer }
 
@@ -8,7 +8,7 @@ pub type Saved { pub readonly answers: List<Answer> = [], pub readonly damaged: 
     (old @answers).is_prefix_of(@answers) and @damaged == old @damaged
   }
 
-pub Saved is Json
+pub Saved is Json { is_saved = true }
 
 pub fn Saved.new() -> Saved {
   claim result.answers.is_empty() and result.damaged.is_empty()
@@ -22,16 +22,16 @@ pub fn Saved.add(edit self, answer: Answer) {
   @answers.push(answer)
 }
 
-// It never gives none, on which a slot would start afresh.
-pub fn read(text: Str) -> Saved? {
+pub fn read_or_new(text: Str?) -> Saved { if text is some(it) { read(it) } else { Saved() } }
+
+fn read(text: Str) -> Saved {
   // Whatever was written reads back the same.
   claim every written: Saved {
     if json.spells(text, written) { result == written }
   }
 
   // Any other text is either understood or kept whole.
-  claim result is some(saved)
-    and (json.means_strictly(json.unmarked(text), saved) or saved.damaged == [text])
+  claim json.means_strictly(json.unmarked(text), result) or result.damaged == [text]
 
   json.decode_strict<Saved>(text) catch _ {
     Saved { answers: wholes_within<Answer>(text), damaged: [text] }

@@ -64,6 +64,6 @@ test "answers under a name that isn't known are still found" {
 
 test "a second mishap doesn't count the answers in the first one's text again" {
   first = text_of(three_answers().map(answer => json.encode(answer)) + ["7"])
-  second = "?{json.encode(read(first) else panic("nothing was read"))}"
+  second = "?{json.encode(read(first))}"
   expect read(second) == Saved { answers: three_answers(), damaged: [second] }
 }

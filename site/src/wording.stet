@@ -1,5 +1,7 @@
-// How numbers and verdicts are put into words.
+// How numbers, verdicts and refusals are put into words.
 import ./fit { Verdict }
+import ./roster { Refusal, most_people }
+import ./sharing { longest_name }
 import ./stages { Stage, Tick, ticks_per_stage }
 
 pub fn percent(level: Int) -> Text { "{level / 10}.{level % 10}%" }
@@ -13,6 +15,19 @@ pub fn verdict(verdict: Verdict) -> Text {
     :closes_circle => "Contradicts a chain of earlier answers"
     :leaves_no_ruler => "Contradicts earlier answers taken together"
     :defies_ruler => "Contradicts the ruler so far"
+  }
+}
+
+pub fn refusal(refusal: Refusal) -> Text {
+  match refusal {
+    :blank => "A name needs at least one character, besides spaces."
+    :too_long => "A name can have at most {longest_name} characters."
+    :taken(name, :player) => "There's already a player called {name}."
+    :taken(name, :friend) => "There's already a kept friend called {name}."
+    :full => "This browser already holds {most_people} people. Remove someone to make room."
+    :last_player => "The last player can't be removed."
+    :gone => "That person was removed in another tab."
+    :unsaved => "That couldn't be saved. This browser's storage is full or turned off."
   }
 }
 

@@ -1,0 +1,144 @@
+import test_tabs { css, open_tab, role, wait }
+import ./browsing {
+  add_player, answer_with, answers_of, open_with, pick, rename, shown_pair, switch_to, turn_in,
+}
+import ./helpers { over }
+
+with test_tabs
+
+test "what was saved before is Player 1's, and a new player starts afresh and keeps the turn" {
+  tab = open_with([over((0, 10), (10, 20)), over((10, 20), (0, 10)), over((0, 9), (9, 20))])
+  expect turn_in(tab) == "Player 1" and tab.texts(css("#uncertainty")) == ["±27.2%"]
+  add_player(tab, "Bo")
+  expect tab.is_visible("Question 1 of 30") and tab.texts(css("#uncertainty")) == ["±41.0%"]
+  answer_with(tab, (10, 20))
+  tab.click("Answers")
+  expect tab.texts(css(".verdict")) == ["Fits"] and turn_in(tab) == "Bo"
+  tab.click("Halfway")
+  expect tab.is_visible("Your halfway is stage 12.8 of 20") and turn_in(tab) == "Bo"
+  tab.reload()
+  expect turn_in(tab) == "Bo" and tab.is_visible("Question 2 of 30")
+
+  other = open_tab("/")
+  expect turn_in(other) == "Player 1" and other.is_visible("Question 4 of 30")
+  expect other.texts(css("#uncertainty")) == ["±27.2%"]
+}
+
+test "Player 1 stays when another is added, even with no answers" {
+  tab = open_tab("/")
+  expect tab.stored_keys(:local).is_empty()
+  add_player(tab, "Bo")
+  expect turn_in(open_tab("/")) == "Player 1"
+}
+
+test "a name that's refused says why, and adds nobody" {
+  (typed, reason) = each(
+    (" bo ", "There's already a player called Bo."),
+    ("   ", "A name needs at least one character, besides spaces."),
+    ("x".repeat(31), "A name can have at most 30 characters."),
+  )
+
+  tab = open_tab("/")
+  add_player(tab, "Bo")
+  keys = tab.stored_keys(:local)
+  add_player(tab, typed)
+  expect tab.texts(role(:alert)) == [reason] and tab.stored_keys(:local) == keys
+}
+
+test "renaming keeps the answers, and may change just the case" {
+  tab = open_tab("/")
+  add_player(tab, "Bo")
+  answer_with(tab, (10, 20))
+  rename(tab, "BO")
+  expect turn_in(tab) == "BO" and answers_of(tab, "BO") == [over((10, 20), (0, 10))]
+  rename(tab, "player 1")
+  expect tab.texts(role(:alert)) == ["There's already a player called Player 1."]
+}
+
+test "a digit that's typed in a name, or in the list of players, answers no question" {
+  tab = open_tab("/")
+  add_player(tab, "R2")
+  rename(tab, "1 2")
+  tab.click("Add player")
+  tab.press_in("Cancel", "1")
+  tab.click("Cancel")
+  tab.click(css("#turn"))
+  tab.press("1")
+  tab.press("escape")
+  wait(1s)
+  expect answers_of(tab, "1 2").is_empty() and answers_of(tab, "Player 1").is_empty()
+
+  // The keys work again as soon as a player has been chosen.
+  switch_to(tab, "Player 1")
+  tab.press("1")
+  expect turn_in(tab) == "Player 1" and answers_of(tab, "Player 1").size == 1
+}
+
+test "a link carries its player's name, and none for Player 1" {
+  tab = open_with([over((0, 10), (10, 20))])
+  tab.click("Friend")
+  expect tab.value("Your link").contains("?name=&")
+  rename(tab, "Aki")
+  expect tab.value("Your link").contains("?name=Aki&")
+}
+
+test "one player's damaged answers are announced and rescued for them alone" {
+  tab = open_with([over((0, 10), (10, 20))])
+  add_player(tab, "Bo")
+  answer_with(tab, (10, 20))
+  key = tab.stored_keys(:local).first_where(it => it.starts_with("answers/")) else panic("no key")
+  tab.store(:local, key, "{tab.stored(:local, key) else ""}?")
+  expect tab.has_text(css(".alert"), "couldn't be read") and tab.is_visible("Question 2 of 30")
+  switch_to(tab, "Player 1")
+  expect tab.count(css(".alert")) == 0 and tab.is_visible("Question 2 of 30")
+}
+
+test "a player whose name is lost keeps their answers, and the text is kept until they start over" {
+  tab = open_tab("/")
+  add_player(tab, "Bo")
+  answer_with(tab, (10, 20))
+  key = tab.stored_keys(:local).last() else panic("no key")
+  tab.store(:local, key, "scribble")
+  expect turn_in(tab) == "Player 2" and tab.is_visible("Question 2 of 30")
+  rename(tab, "Bo")
+  expect tab.has_text(css(".alert"), "couldn't be read")
+  expect (tab.stored(:local, key) else "").contains("scribble")
+  tab.click("Answers")
+  tab.click("Start over")
+  tab.click("Erase")
+  expect tab.count(css(".alert")) == 0 and turn_in(tab) == "Bo"
+  expect not (tab.stored(:local, key) else "").contains("scribble")
+}
+
+test "answers that couldn't be saved outlast a change of turn, and stay with their player" {
+  tab = open_tab("/")
+  add_player(tab, "Bo")
+  tab.set_storage_full(true)
+  answer_with(tab, (10, 20))
+  tab.set_storage_full(false)
+  switch_to(tab, "Player 1")
+  answer_with(tab, (0, 10))
+  expect tab.has_text(role(:alert), "The latest changes for Bo couldn't be saved")
+  switch_to(tab, "Bo")
+  second = over(shown_pair(tab, 1), shown_pair(tab, 2))
+  pick(tab, 1)
+  expect answers_of(tab, "Bo") == [over((10, 20), (0, 10)), second]
+  expect answers_of(tab, "Player 1") == [over((0, 10), (10, 20))] and tab.count(role(:alert)) == 0
+}
+
+test "a full browser refuses a new player or a new name, and says why" {
+  tab = open_tab("/")
+  tab.set_storage_full(true)
+  if each(false, true) { add_player(tab, "Bo") } else { rename(tab, "Bo") }
+  expect tab.has_text(role(:alert), "storage is full")
+  tab.click("Cancel")
+  expect turn_in(tab) == "Player 1"
+}
+
+test "a name that another tab has just taken is refused, even if this tab slept through that" {
+  tab = open_tab("/")
+  tab.store(:local, "player/1", `{"name":"Player 1"}`, is_heard: false)
+  tab.store(:local, "player/2/x", `{"name":"Bo"}`, is_heard: false)
+  add_player(tab, "bo")
+  expect tab.texts(role(:alert)) == ["There's already a player called Bo."]
+}
