@@ -46,6 +46,18 @@ pub fn rename(tab: BrowserTab, name: Str) {
   tab.press("enter")
 }
 
+// Stops at the question, which the caller answers.
+pub fn ask_to_remove(tab: BrowserTab, name: Str) {
+  tab.click("Remove…")
+  tab.click("Remove {name}")
+}
+
+pub fn say_yes(tab: BrowserTab) { tab.click(css(".confirm-buttons .danger")) }
+
+pub fn all_saved(tab: BrowserTab) -> List<(Text, Text)> {
+  tab.stored_keys(:local).map(key => (key, tab.stored(:local, key) else ""))
+}
+
 // The two stages that are drawn on a button.
 pub fn shown_pair(tab: BrowserTab, number: Int) -> (Int, Int) {
   (

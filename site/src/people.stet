@@ -98,6 +98,18 @@ pub fn rename(id: Str, typed: Str) fails Refusal {
   catch_up()
 }
 
+pub fn remove(id: Str) fails Refusal {
+  catch_up()
+  if not @all.can_remove(id) { fail Refusal.last_player }
+
+  // The card goes last, or another tab would find answers with no name for a moment.
+  for key in old_copies(id) + [answers_key(id), id] {
+    if not Storage.set(:local, key, none) { fail Refusal.unsaved }
+  }
+
+  catch_up()
+}
+
 fn save_new_card(id: Str, card: Card) fails Refusal {
   if not Storage.set_if_unchanged(:local, id, none, json.encode(card)) { fail Refusal.unsaved }
   catch_up()

@@ -42,4 +42,6 @@ pub fn give_turn(id: Str) {
   @id = id
 }
 
+pub fn give_turn_to_earliest() { @id = earliest_id() }
+
 pub fn choose(choice: Choice) { people.add_answer(@id, @question.answer(choice)) }

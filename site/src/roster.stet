@@ -132,3 +132,9 @@ pub fn Roster.name_for(self, id: Str?, typed: Str) -> Text fails Refusal {
   if id is none and @people.size >= most_people { fail Refusal.full }
   name
 }
+
+pub fn Roster.can_remove(self, id: Str) -> Bool {
+  claim result == any other in @people { other.role == :player and other.id != id }
+
+  @players().any(other => other.id != id)
+}

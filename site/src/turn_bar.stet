@@ -1,14 +1,15 @@
-// Whose turn it is, and the controls for switching, adding and renaming players.
+// Whose turn it is, and the controls for switching, adding, renaming and removing people.
 import icons { Icon }
 import widgets/dialog
 import widgets/menus
 import ./people
 import ./player
-import ./roster { Person }
+import ./roster { Person, most_people }
 import ./wording
 
 pub view TurnBar() {
   var is_adding = false
+  var is_removing = false
   var renamed: Person? = none
 
   <div class="turn-bar">
@@ -19,10 +20,14 @@ pub view TurnBar() {
     <button class="ghost" disabled={player.person is none} on.click={@renamed = player.person}>
       <Icon name={icons.pencil}/> "Rename"
     </button>
+    <button class="ghost" on.click={@is_removing = true}>
+      <Icon name={icons.user_minus}/> "Remove…"
+    </button>
   </div>
   if @is_adding {
     <NameDialog key="new" person={none} on.close={@is_adding = false}/>
   }
+  if @is_removing { <RemovalDialog on.close={@is_removing = false}/> }
   if @renamed is some(person) {
     <NameDialog key={person.id} person={person} on.close={@renamed = none}/>
   }
@@ -85,4 +90,57 @@ view NameDialog(person: Person?, on.close) {
       </footer>
     </form>
   </dialog.Dialog>
+}
+
+view RemovalDialog(on.close) {
+  var refusal: Text? = none
+
+  action ask_to_remove(person: Person) {
+    skip if running
+
+    belongings = if person.role == :player { "answers" } else { "ruler" }
+    detail = "Their name and their {belongings} will be erased from this browser."
+    title = "Remove {person.name()}?"
+    if await dialog.confirm(title, detail: detail, accept: "Remove", is_destructive: true) {
+      people.remove(person.id) catch reason {
+        @refusal = wording.refusal(reason)
+        return
+      }
+
+      if person.id == player.id { player.give_turn_to_earliest() }
+      on.close()
+    }
+  }
+
+  <dialog.Dialog aria-label="Remove someone" on.close={on.close()}>
+    <div class="stack">
+      <header class="heading">
+        <h2>"Remove someone"</h2>
+        <button on.click={on.close()}>"Close"</button>
+      </header>
+      <p class="caption">
+        "This browser holds {people.all.people.size} of at most {most_people} people."
+      </p>
+      if @refusal is some(refusal) { <p class="danger" role="alert">{refusal}</p> }
+      <ul class="list">
+        for person in people.all.people {
+          <li>
+            <div class="person">{person.name()} <small>{standing_of(person)}</small></div>
+            <button
+              aria-label="Remove {person.name()}"
+              disabled={not people.all.can_remove(person.id)}
+              on.click={ask_to_remove(person)}
+            >
+              "Remove"
+            </button>
+          </li>
+        }
+      </ul>
+    </div>
+  </dialog.Dialog>
+}
+
+fn standing_of(person: Person) -> Text {
+  if not people.all.can_remove(person.id) { return wording.refusal(:last_player) }
+  if person.role == :player { "Player" } else { "Kept friend" }
 }

@@ -1,6 +1,8 @@
-import test_tabs { css, open_tab, role, wait }
+import test_tabs { BrowserTab, css, open_tab, role, wait }
+import ./answers { Answer }
 import ./browsing {
-  add_player, answer_with, answers_of, open_with, pick, rename, shown_pair, switch_to, turn_in,
+  add_player, all_saved, answer_with, answers_of, ask_to_remove, say_yes, open_with, pick, rename,
+  shown_pair, switch_to, turn_in,
 }
 import ./helpers { over }
 
@@ -141,4 +143,98 @@ test "a name that another tab has just taken is refused, even if this tab slept 
   tab.store(:local, "player/2/x", `{"name":"Bo"}`, is_heard: false)
   add_player(tab, "bo")
   expect tab.texts(role(:alert)) == ["There's already a player called Bo."]
+}
+
+// The first tab is on Aki's turn, and the second on Bo's.
+fn aki_and_bo() -> (BrowserTab, BrowserTab) {
+  (aki, bo) = (open_tab("/"), open_tab("/"))
+  rename(aki, "Aki")
+  add_player(bo, "Bo")
+  (aki, bo)
+}
+
+test "two tabs answer by turns, and one whose player is removed takes no more answers" {
+  set_time_limit(120s)
+  (aki, bo) = aki_and_bo()
+  var given = List.filled(2, List<Answer>())
+  for _ in 0..3 {
+    for i, tab in [aki, bo] {
+      given[i].push(over(shown_pair(tab, 1 + i), shown_pair(tab, 2 - i)))
+      pick(tab, 1 + i)
+    }
+  }
+
+  expect [answers_of(aki, "Aki"), answers_of(aki, "Bo")] == given
+  ask_to_remove(bo, "Aki")
+  expect bo.is_visible("Remove Aki?")
+  say_yes(bo)
+  expect aki.is_visible("Aki was removed in another tab") and turn_in(bo) == "Bo"
+  saved = all_saved(aki)
+  expect saved.size == 2 and answers_of(aki, "Bo") == given[1]
+  aki.press("1")
+  aki.reload()
+  aki.press("1")
+  wait(1s)
+  expect all_saved(aki) == saved and aki.has_text(role(:alert), "was removed in another tab")
+
+  switch_to(aki, "Bo")
+  aki.press("1")
+  expect answers_of(aki, "Bo").size == 4
+}
+
+test "a tab that slept through its player's removal gives the answer to nobody" {
+  (_, bo) = aki_and_bo()
+  for (key, _) in all_saved(bo) {
+    if key != "player/1" { bo.store(:local, key, none, is_heard: false) }
+  }
+
+  expect turn_in(bo) == "Bo"
+  pick(bo, 1)
+  expect bo.stored_keys(:local) == ["player/1"] and bo.is_visible("Bo was removed in another tab")
+}
+
+test "a newcomer doesn't get the tab of someone who was removed, even with the same name" {
+  (aki, bo) = aki_and_bo()
+  ask_to_remove(aki, "Bo")
+  say_yes(aki)
+  add_player(aki, "Bo")
+  bo.press("1")
+  expect turn_in(bo) == "" and answers_of(aki, "Bo").is_empty()
+}
+
+test "removing asks first, leaves no copy, and passes this tab's turn on" {
+  (aki, bo) = aki_and_bo()
+  pick(bo, 1)
+  bos = all_saved(bo).filter(((key, _)) => key != "player/1")
+  for key in ["answers", "answers.replaced", "answers.unread"] { aki.store(:local, key, "[7") }
+  before = all_saved(aki)
+  ask_to_remove(aki, "Aki")
+  aki.click("Cancel")
+  expect all_saved(aki) == before
+  aki.click("Remove Aki")
+  say_yes(aki)
+  expect all_saved(aki) == bos and turn_in(aki) == "Bo" and turn_in(open_tab("/")) == "Bo"
+}
+
+test "the last player can't be removed, even by two tabs that ask at once" {
+  (aki, bo) = aki_and_bo()
+  ask_to_remove(aki, "Bo")
+  ask_to_remove(bo, "Aki")
+  say_yes(aki)
+  say_yes(bo)
+  expect bo.is_visible(css("[role=alert]", text: "The last player can't be removed."))
+  expect bo.is_disabled("Remove Aki") and turn_in(open_tab("/")) == "Aki"
+}
+
+test "a yes or a new name that comes after a removal doesn't bring the player back" {
+  (aki, bo) = aki_and_bo()
+  pick(bo, 1)
+  is_renaming = each(false, true)
+  bo.click("Answers")
+  bo.click(if is_renaming { "Rename" } else { "Start over" })
+  expect bo.is_visible(if is_renaming { "Rename Bo" } else { "Start over as Bo?" })
+  ask_to_remove(aki, "Bo")
+  say_yes(aki)
+  bo.click(if is_renaming { "Save" } else { "Erase" })
+  expect aki.stored_keys(:local) == ["player/1"]
 }
