@@ -14,6 +14,7 @@
   --ink: #261d1b;
   --you: #b23f24;
   --friend: #28587e;
+  --other-friend: #3f6b2a;
   --plain: #75695a;
 }
 

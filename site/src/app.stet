@@ -19,7 +19,8 @@ claim never uses Storage.set except [
   people.add_answer,
   people.start_over,
   people.add_player,
-  people.rename, people.remove,
+  people.rename,
+  people.remove,
   player.save_turn,
 ]
 
@@ -89,11 +90,11 @@ view Page() {
           <Invitation/>
           <Judge on.choose={choose(value)}/>
         }
+        :friend => <Compare on.judge={show(:judge)}/>
         // Start over is there, and damaged text can be erased even if it held no whole answer.
         :answers if player.has_damage => <History key={player.id}/>
         _ if player.answer_count == 0 => <NothingYet/>
         :halfway => <Results on.compare={show(:friend)} on.refine={show(:judge)}/>
-        :friend => <Compare/>
         :answers => <History key={player.id}/>
       }
     </tabs.Panel>

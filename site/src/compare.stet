@@ -1,9 +1,11 @@
-// The screen for swapping rulers with a friend. Theirs is kept in the page's address.
+// The screen that lines everyone up and compares any two. A friend's link stays in the address.
 import browser
 import router
 import widgets/toasts
 import ./creature { Creature }
-import ./pacing { Order, Pacing }
+import ./everyone
+import ./line_up { Member }
+import ./pacing { Pacing }
 import ./player
 import ./roster { first_name }
 import ./sharing
@@ -14,8 +16,30 @@ import ./wording
 // What's been typed is kept here, so that it outlasts a visit to another screen.
 var pasted = ""
 
+// The ids of the two who are compared. Until someone chooses, they're this player and the link.
+var chosen: (Text, Text)? = none
+
 live friend = sharing.read_link(router.url)
 live yours = Pacing.yours(player.fitted)
+live members = line_up.of(everyone.members, @friend)
+live ids: (Text, Text) = @chosen else (player.id, line_up.address_id)
+live first = line_up.find(@members, @ids.0, @friend)
+live second = line_up.find(@members.filter(it => it.id != @first?.id), @ids.1, @friend)
+
+task choose_new_link {
+  restart on router.url
+
+  @chosen = none
+}
+
+// Choosing the one who's already on the other side swaps the two.
+fn choose_first(id: Str) {
+  @chosen = (id, if id == @second?.id { @ids.0 } else { @ids.1 })
+}
+
+fn choose_second(id: Str) {
+  @chosen = (if id == @first?.id { @ids.1 } else { @ids.0 }, id)
+}
 
 pub view Invitation() {
   if @friend is some(friend) {
@@ -29,24 +53,109 @@ pub view Invitation() {
   }
 }
 
-pub view Compare() {
-  if @friend is some(friend) {
-    <section class="plate verdict">
-      <h2>{headline(@yours.halfway_against(friend), friend.name)}</h2>
-      <div class="portraits"><Portrait pacing={@yours}/> <Portrait pacing={friend}/></div>
-    </section>
-    <TwoRulers upper={@yours} lower={friend}/>
-    <Theater pacings={[@yours, friend]}/>
+pub view Compare(on.judge) {
+  task work_out_rulers {
+    restart on everyone.answers_texts
+
+    await everyone.work_out_rulers()
   }
-  <div class="halves"><SendRuler/> <ReceiveRuler/></div>
+
+  if not everyone.damaged.is_empty() {
+    <p class="alert warning">
+      "Some of what was saved for {wording.series(everyone.damaged.map(it => it.card.name))} "
+      "couldn't be read. That's set aside, and the line-up shows what could."
+    </p>
+  }
+  if player.answer_count == 0 {
+    <div class="plate heading">
+      <p>"You have no ruler yet. Judge a few pairs to join the line-up."</p>
+      <button class="primary" on.click={on.judge()}>"Start judging"</button>
+    </div>
+  }
+  <LineUp/>
+  if @first is some(first) and @second is some(second) {
+    (one, other) = line_up.as_compared(first, second, player.id)
+    <section class="plate verdict">
+      <h2>{headline(one, other)}</h2>
+      <div class="portraits"><Portrait pacing={one}/> <Portrait pacing={other}/></div>
+    </section>
+    <TwoRulers upper={one} lower={other}/>
+    <Theater pacings={[one, other]}/>
+  }
+  <div class="halves">
+    if player.answer_count > 0 { <SendRuler/> }
+    <ReceiveRuler/>
+  </div>
 }
 
-fn headline(order: Order, name: Str) -> Text {
-  match order {
-    :sooner => "You see the kettle coming first"
-    :later => "{name} sees the kettle coming first"
-    :too_close => "Your halfways can't be told apart yet"
+view LineUp() {
+  <section class="plate">
+    <h2>"The line-up"</h2>
+    if not everyone.waiting.is_empty() {
+      <p class="caption pending" role="status">
+        "Working out {everyone.waiting.size.with_noun("more ruler", "more rulers")}…"
+      </p>
+    } else if @members.is_empty() {
+      <p class="caption">"Nobody here has a ruler yet."</p>
+    }
+    <ol class="line-up">
+      for member in @members { <Place member={member}/> }
+    </ol>
+    if @members.size > 1 {
+      <div id="choosers" class="choosers">
+        <Chooser label="Compare this ruler" member={@first} on.choose={choose_first(value)}/>
+        <Chooser label="With this one" member={@second} on.choose={choose_second(value)}/>
+      </div>
+    }
+  </section>
+}
+
+view Place(member: Member) {
+  live halfway = member.pacing.ruler.halfway()
+  live range = member.pacing.halfway_range()
+
+  <li class.chosen={member.id == @first?.id or member.id == @second?.id}>
+    <div><Creature tick={@halfway}/></div>
+    <div>
+      <strong class="name">{member.pacing.name}</strong>
+      <p class="stage">"Stage {wording.stage(@halfway)}"</p>
+      <p class="caption range">"Between {wording.stage(@range.0)} and {wording.stage(@range.1)}"</p>
+      match member.source {
+        :player(count) => if count < player.answers_in_round {
+          <span class="badge warning">"rough sketch"</span>
+        }
+        :kept => <span class="badge">"kept friend"</span>
+        :address => <span class="badge">"from the link"</span>
+      }
+    </div>
+  </li>
+}
+
+view Chooser(label: Str, member: Member?, on.choose: Text) {
+  <label>
+    {label}
+    <select value={member?.id else ""} on.change={on.choose(value)}>
+      if member is none { <option value="">"Choose someone"</option> }
+      for it in @members {
+        <option value={it.id}>
+          if it.source == :address { "{it.pacing.name} (link)" } else { {it.pacing.name} }
+        </option>
+      }
+    </select>
+  </label>
+}
+
+fn headline(one: Pacing, other: Pacing) -> Text {
+  match one.halfway_against(other) {
+    :sooner => sees_it_first(one)
+    :later => sees_it_first(other)
+    :too_close if one.tint == :you or other.tint == :you => "Your halfways can't be told apart yet"
+    :too_close => "Their halfways can't be told apart yet"
   }
+}
+
+fn sees_it_first(pacing: Pacing) -> Text {
+  "{pacing.name} {if pacing.tint == :you { "see" } else { "sees" }} the kettle coming first"
 }
 
 view Portrait(pacing: Pacing) {
@@ -101,7 +210,9 @@ view ReceiveRuler() {
   // The last friend's ruler is only in the address, so Back has to lead to it.
   fn receive(sent: Pacing) {
     router.push(sharing.query_for(sent, sent.name))
+    @chosen = none
     @refused = none
+    Window.scroll_to("choosers")
   }
 
   fn read_pasted() {

@@ -6,6 +6,7 @@ import ./stages { Tick, last_stage }
 pub table Tint | color: Literal {
   you          | "var(--you)"
   friend       | "var(--friend)"
+  other_friend | "var(--other-friend)"
   plain        | "var(--plain)"
 }
 

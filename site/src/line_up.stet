@@ -1,0 +1,64 @@
+// Who is in the line-up, in what order, and what they're called in a comparison.
+import extra/text_order
+import ./pacing { Pacing }
+import ./roster { is_same_name }
+
+// No person has this id, which is for the ruler in the address.
+pub const address_id = "address"
+
+pub type Source = player(answer_count: Size) | kept | address
+
+pub data Member { key id: Text, source: Source, pacing: Pacing }
+
+pub fn Member.is_copy_of(self, sent: Pacing) -> Bool {
+  @source == :kept
+    and is_same_name(@pacing.name, sent.name)
+    and @pacing.ruler == sent.ruler
+    and @pacing.margins == sent.margins
+}
+
+// `sent` is the ruler in the address.
+pub fn of(people: [Member], sent: Pacing?) -> List<Member> {
+  spec with_rulers = people.filter(it => it.source != :player(0))
+
+  // Each of those is there once, and so is the ruler in the address unless it's been kept.
+  claim if sent is some(pacing) and not people.any(it => it.is_copy_of(pacing)) {
+    is_permutation(result, with_rulers + [Member { id: address_id, source: :address, pacing }])
+  } else {
+    is_permutation(result, with_rulers)
+  }
+
+  claim every i in 1..result.size {
+    result[i - 1].pacing.ruler.halfway() <= result[i].pacing.ruler.halfway()
+  }
+
+  var members = people.filter(it => it.source != :player(0))
+  if sent is some(pacing) and not people.any(it => it.is_copy_of(pacing)) {
+    members.push(Member { id: address_id, source: :address, pacing })
+  }
+
+  members.sorted_by(it => (it.pacing.ruler.halfway(), text_order.sort_key(it.pacing.name)))
+}
+
+// The ruler in the address is still found once it's been kept.
+pub fn find(members: [Member], id: Str, sent: Pacing?) -> Member? {
+  members.first_where(it => {
+    it.id == id or (id == address_id and sent is some(pacing) and it.is_copy_of(pacing))
+  })
+}
+
+// The player whose turn it is is "You", and nobody else gets their color.
+pub fn as_compared(first: Member, second: Member, turn: Str) -> (Pacing, Pacing) {
+  var (one, other) = (first.beside(second, turn), second.beside(first, turn))
+  if one.tint == other.tint { one.tint = :other_friend }
+  (one, other)
+}
+
+fn Member.beside(self, partner: Member, turn: Str) -> Pacing {
+  if @id == turn { return Pacing { ..@pacing, name: "You", tint: :you } }
+
+  // Only a link can have the same name as someone else.
+  has_namesake = partner.id != turn and is_same_name(@pacing.name, partner.pacing.name)
+  suffix = if has_namesake and @source == :address { " (link)" } else { "" }
+  Pacing { ..@pacing, name: "{@pacing.name}{suffix}", tint: :friend }
+}

@@ -1,0 +1,43 @@
+import ./helpers { cy, di }
+
+fn member(name: Str, source: Source, pacing: Pacing = cy()) -> Member {
+  Member { id: name, source, pacing: Pacing { ..pacing, name } }
+}
+
+fn ids_in(members: [Member]) -> List<Text> { members.map(it => it.id) }
+
+test "the earliest halfway comes first, and ties go alphabetically whatever their case or accents" {
+  people = [
+    member("Aki", :player(1), Pacing.tinker()),
+    member("Fay", :kept),
+    member("Émile", :kept),
+    member("Ed", :player(0)),
+    member("bo", :player(40)),
+  ]
+  expect ids_in(of(people, di())) == ["bo", address_id, "Émile", "Fay", "Aki"]
+  expect of([member("Ed", :player(0))], none).is_empty()
+}
+
+test "the ruler in the address is left out only if it's kept with its name, marks and margins" {
+  kept = [member(each("Di", "DI"), :kept, di())]
+  expect of(kept, di()) == kept and find(kept, address_id, di()) == kept[0]
+
+  other = each(
+    member("Dee", :kept, di()),
+    member("Di", :kept, di(margin: 51)),
+    member("Di", :kept, Pacing { ..di(), ruler: cy().ruler }),
+    member("Di", :player(30), di()),
+  )
+
+  members = of([other], di())
+  expect members.size == 2 and find(members, address_id, di())?.source == :address
+}
+
+test "only the player whose turn it is is You, and two who are compared can be told apart" {
+  (aki, link) = (member("Aki", :player(1)), Member { ..member("Aki", :address), id: address_id })
+  (one, other) = as_compared(link, aki, "Aki")
+  expect (one.name, one.tint, other.name, other.tint) == ("Aki", :friend, "You", :you)
+  (left, right) = as_compared(aki, link, "Bo")
+  expect (left.name, left.tint, right.name, right.tint)
+    == ("Aki", :other_friend, "Aki (link)", :friend)
+}
