@@ -19,12 +19,13 @@ claim never uses Storage.set except [
   people.add_answer,
   people.start_over,
   people.add_player,
-  people.rename,
+  people.rename, people.keep_friend, people.replace_friend,
   people.remove,
   player.save_turn,
 ]
 
 claim before people.start_over(_) { dialog.confirm returned true }
+claim before people.replace_friend(_, _, _) { dialog.confirm returned true }
 claim before people.remove(_) { dialog.confirm returned true }
 
 // This is the usual limit on a system's double click, and the one that Stet's own controls use.

@@ -1,11 +1,13 @@
 // The screen that lines everyone up and compares any two. A friend's link stays in the address.
 import browser
 import router
+import widgets/dialog
 import widgets/toasts
 import ./creature { Creature }
 import ./everyone
 import ./line_up { Member }
 import ./pacing { Pacing }
+import ./people
 import ./player
 import ./roster { first_name }
 import ./sharing
@@ -15,6 +17,7 @@ import ./wording
 
 // What's been typed is kept here, so that it outlasts a visit to another screen.
 var pasted = ""
+var name_to_keep = ""
 
 // The ids of the two who are compared. Until someone chooses, they're this player and the link.
 var chosen: (Text, Text)? = none
@@ -26,10 +29,11 @@ live ids: (Text, Text) = @chosen else (player.id, line_up.address_id)
 live first = line_up.find(@members, @ids.0, @friend)
 live second = line_up.find(@members.filter(it => it.id != @first?.id), @ids.1, @friend)
 
-task choose_new_link {
+task take_new_link {
   restart on router.url
 
   @chosen = none
+  @name_to_keep = @friend?.name else ""
 }
 
 // Choosing the one who's already on the other side swaps the two.
@@ -72,6 +76,9 @@ pub view Compare(on.judge) {
       <button class="primary" on.click={on.judge()}>"Start judging"</button>
     </div>
   }
+  if @members.first_where(it => it.source == :address) is some(member) {
+    <KeepRuler key={router.url} sent={member.pacing}/>
+  }
   <LineUp/>
   if @first is some(first) and @second is some(second) {
     (one, other) = line_up.as_compared(first, second, player.id)
@@ -86,6 +93,51 @@ pub view Compare(on.judge) {
     if player.answer_count > 0 { <SendRuler/> }
     <ReceiveRuler/>
   </div>
+}
+
+view KeepRuler(sent: Pacing) {
+  var refusal: Text? = none
+
+  action keep(typed: Text) {
+    skip if running
+
+    {
+      people.catch_up()
+      if people.all.friend_named(typed) is some(kept) {
+        title = "Replace {kept.name()}?"
+        detail =
+          "The ruler that's kept for {kept.name()} will be erased, and this one kept instead."
+        if not await dialog.confirm(
+          title,
+          detail: detail,
+          accept: "Replace",
+          is_destructive: true,
+        ) {
+          return
+        }
+
+        people.replace_friend(kept.id, typed, sent)
+      } else {
+        people.keep_friend(typed, sent)
+      }
+    } catch reason {
+      @refusal = wording.refusal(reason)
+      return
+    }
+
+    @refusal = none
+    toasts.show("Ruler kept", kind: :success)
+  }
+
+  <form class="plate keep" on.submit={keep(@name_to_keep)}>
+    <p>"The ruler from {sent.name} is only in this link, until you keep it."</p>
+    <label>
+      "Keep it as"
+      <input autocomplete="off" value={edit @name_to_keep} on.input={@refusal = none}/>
+    </label>
+    <button>"Keep"</button>
+    if @refusal is some(refusal) { <p class="danger" role="alert">{refusal}</p> }
+  </form>
 }
 
 view LineUp() {

@@ -1,6 +1,9 @@
 import json
-import test_tabs { BrowserTab, css, open_tab, wait }
-import ./browsing { add_player, answer_with, open_with, pick, rename, switch_to, tick_in }
+import test_tabs { BrowserTab, css, open_tab, role, wait }
+import ./browsing {
+  add_player, all_saved, answer_with, answers_of, ask_to_remove, say_yes, shown_pair, open_with,
+  pick, rename, switch_to, tick_in,
+}
 import ./helpers { cy, di, over }
 import ./sharing { link_to }
 
@@ -17,6 +20,21 @@ fn compare(tab: BrowserTab, first: Str, second: Str) {
 
 fn open_link(tab: BrowserTab, sent: Pacing) {
   tab.visit(link_to(sent, sent.name, "/"))
+  tab.click("Friend")
+}
+
+fn keep(tab: BrowserTab, sent: Pacing) {
+  open_link(tab, sent)
+  tab.click("Keep")
+}
+
+fn keep_as(tab: BrowserTab, name: Str) {
+  tab.type("Keep it as", name)
+  tab.click("Keep")
+}
+
+fn open_bare_address(tab: BrowserTab) {
+  tab.visit("/")
   tab.click("Friend")
 }
 
@@ -91,4 +109,153 @@ test "a long line-up fills in between frames, and says how many are to come" {
   expect tab.is_visible("Working out 1 more ruler…")
   wait(1s)
   expect lined_up(tab) == ["Player 2", "Player 3", "Player 4"] and tab.count(css(".pending")) == 0
+}
+
+test "a link saves nothing until it's kept, and a kept friend is only replaced after a yes" {
+  tab = open_tab("/")
+  open_link(tab, cy())
+  expect lined_up(tab) == ["Cy"] and all_saved(tab).is_empty()
+  open_bare_address(tab)
+  expect lined_up(tab).is_empty()
+  keep(tab, cy())
+  expect lined_up(tab) == ["Cy"] and not tab.is_visible("Keep")
+  open_bare_address(tab)
+  expect lined_up(tab) == ["Cy"] and tab.texts(css(".range")) == ["Between 9.2 and 10.8"]
+
+  before = all_saved(tab)
+  open_link(tab, di())
+  keep_as(tab, "cy")
+  expect tab.is_visible("Replace Cy?")
+  tab.click("Cancel")
+  expect all_saved(tab) == before
+  tab.click("Keep")
+  say_yes(tab)
+  expect lined_up(tab) == ["cy", "Di"] and all_saved(tab).size == 1
+  open_bare_address(tab)
+  expect lined_up(tab) == ["cy"] and tab.texts(css(".range")) == ["Between 7.5 and 11.0"]
+}
+
+test "a friend can't have a player's name or a turn, and a player can't have a friend's name" {
+  tab = aki_and_bo()
+  before = all_saved(tab)
+  open_link(tab, cy())
+  keep_as(tab, " aki")
+  expect tab.texts(role(:alert)) == ["There's already a player called Aki."]
+  expect all_saved(tab) == before
+  keep_as(tab, "Cy")
+  expect compared(tab) == ["You: stage 12.8", "Cy: stage 10.0"]
+  tab.click(css("#turn"))
+  expect tab.texts(css(".option")) == ["Aki", "Bo"]
+  tab.press("escape")
+  add_player(tab, "CY")
+  expect tab.texts(role(:alert)) == ["There's already a kept friend called Cy."]
+}
+
+test "with 24 people nobody can be added, but a kept friend can be replaced, or removed for room" {
+  set_time_limit(120s)
+  tab = open_with([])
+  for number in 2..=23 {
+    tab.store(:local, "player/{number}/x", "\{\"name\":\"No. {number}\"}")
+  }
+
+  keep(tab, cy())
+  full = "This browser already holds 24 people. Remove someone to make room."
+  add_player(tab, "Ed")
+  expect tab.texts(role(:alert)) == [full]
+  keep(tab, di())
+  expect tab.texts(role(:alert)) == [full]
+  keep_as(tab, "Cy")
+  say_yes(tab)
+  expect tab.texts(css(".range")) == List.filled(2, "Between 7.5 and 11.0")
+
+  ask_to_remove(tab, "Cy")
+  say_yes(tab)
+  expect not all_saved(tab).any(((_, text)) => text.contains("Cy") or text.contains("marks"))
+  keep_as(tab, "Di")
+  open_bare_address(tab)
+  expect lined_up(tab) == ["Di"]
+}
+
+test "starting over erases one player's answers, and nothing of anyone else's" {
+  tab = aki_and_bo()
+  question = (shown_pair(tab, 1), shown_pair(tab, 2))
+  keep(tab, cy())
+  others = all_saved(tab).filter(((key, _)) => key != "answers")
+  switch_to(tab, "Aki")
+  tab.click("Answers")
+  tab.click("Start over")
+  expect tab.is_visible("Start over as Aki?")
+  say_yes(tab)
+  expect answers_of(tab, "Aki").is_empty()
+  expect all_saved(tab).filter(((key, _)) => key != "answers") == others
+  tab.click("Friend")
+  expect lined_up(tab) == ["Cy", "Bo"]
+  tab.click("Judge")
+  expect tab.is_visible("Question 1 of 30")
+  switch_to(tab, "Bo")
+  expect (shown_pair(tab, 1), shown_pair(tab, 2)) == question
+}
+
+test "a player with no answers sees players, kept friends and the address, earliest first" {
+  tab = aki_and_bo()
+  keep(tab, di())
+  keep(tab, cy())
+  add_player(tab, "Ed")
+  tab.click("Compare with the tinker")
+  expect tab.is_visible("Start judging") and compared(tab).is_empty()
+  expect tab.texts(css(".line-up li")) == [
+    "Aki Stage 7.2 Between 2.6 and 14.4 rough sketch",
+    "Cy Stage 10.0 Between 9.2 and 10.8 kept friend",
+    "Di Stage 10.0 Between 7.5 and 11.0 kept friend",
+    "Bo Stage 12.8 Between 5.6 and 17.4 rough sketch",
+    "The tinker Stage 13.5 Between 13.5 and 13.5 from the link",
+  ]
+  expect tick_in(tab, ".line-up li:first-child svg") == 7159
+}
+
+fn compare_cy_with(sent: Pacing, is_cy_first: Bool) -> BrowserTab {
+  tab = open_tab("/")
+  keep(tab, cy())
+  keep(tab, sent)
+  if is_cy_first { compare(tab, "Cy", "Di") } else { compare(tab, "Di", "Cy") }
+  tab
+}
+
+test "rulers whose halfways agree differ at some stages, and the clearest is named" {
+  var sent = di()
+  (margin, named, for_cy, for_di) = each((50, 5, "25.0%", "40.0%"), (90, 4, "20.0%", "32.0%"))
+  sent.margins[5] = margin
+  tab = compare_cy_with(sent, each(false, true))
+  expect tab.is_visible("Their halfways can't be told apart yet")
+  expect tab.has_text(css("#differing"), "at stages 4, 5 and 6.")
+
+  // The two rulers are drawn first, and then the line for each stage.
+  expect tab.count(css(".differs")) == 3 and tab.count(css(".differs circle")) == 6
+  expect [4, 5, 6].all(stage => tab.count(css(".differs:nth-of-type({stage + 3})")) == 1)
+  expect tab.is_visible("The clearest difference is at stage {named}")
+  expect tick_in(tab, ".clearest svg") == named * 1000
+  expect tab.texts(css(".clearest p")).sorted()
+    == ["Cy: {for_cy} of the way", "Di: {for_di} of the way"]
+}
+
+test "rulers that differ nowhere say so" {
+  tab = compare_cy_with(di(margin: 110), each(false, true))
+  expect tab.is_visible("No stage tells these rulers apart yet") and tab.count(css(".differs")) == 0
+}
+
+test "a kept friend's damaged text is announced, rescued from, and kept until they're removed" {
+  tab = open_tab("/")
+  keep(tab, cy())
+  open_bare_address(tab)
+  (key, text) = all_saved(tab)[0]
+  is_ruler_whole = each(false, true)
+  damaged = if is_ruler_whole { "{text}?" } else { text.replace("-100-", "-x-") }
+  tab.store(:local, key, damaged)
+  expect tab.has_text(css(".alert"), "saved for Cy couldn't be read")
+  expect lined_up(tab) == if is_ruler_whole { ["Cy"] } else { [] }
+  add_player(tab, "Bo")
+  expect tab.stored(:local, key) == damaged
+  ask_to_remove(tab, "Cy")
+  say_yes(tab)
+  expect tab.stored(:local, key) is none and tab.count(css(".alert")) == 0
 }

@@ -6,7 +6,8 @@ import json
 import page
 import storage
 import ./answers { Answer }
-import ./cards { Card }
+import ./cards { Card, KeptRuler }
+import ./pacing { Pacing }
 import ./roster { Refusal, Roster, answers_key, first_id, ids_among, old_copies }
 import ./saved { Saved }
 
@@ -94,8 +95,19 @@ pub fn rename(id: Str, typed: Str) fails Refusal {
   catch_up()
   player = @all.find(id) else fail Refusal.gone
   name = @all.name_for(id, typed)
-  if not Storage.set(:local, id, json.encode(Card { ..player.card, name })) { fail Refusal.unsaved }
+  save_card(id, Card { ..player.card, name })
+}
+
+pub fn keep_friend(typed: Str, sent: Pacing) fails Refusal {
   catch_up()
+  name = @all.name_for(none, typed)
+  save_new_card(@all.next_id(:friend, page.uuid()), Card { name, ruler: KeptRuler.of(sent) })
+}
+
+pub fn replace_friend(id: Str, typed: Str, sent: Pacing) fails Refusal {
+  catch_up()
+  if @all.find(id) is none { fail Refusal.gone }
+  save_card(id, Card { name: @all.name_for(id, typed), ruler: KeptRuler.of(sent) })
 }
 
 pub fn remove(id: Str) fails Refusal {
@@ -112,5 +124,10 @@ pub fn remove(id: Str) fails Refusal {
 
 fn save_new_card(id: Str, card: Card) fails Refusal {
   if not Storage.set_if_unchanged(:local, id, none, json.encode(card)) { fail Refusal.unsaved }
+  catch_up()
+}
+
+fn save_card(id: Str, card: Card) fails Refusal {
+  if not Storage.set(:local, id, json.encode(card)) { fail Refusal.unsaved }
   catch_up()
 }

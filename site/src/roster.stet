@@ -108,6 +108,10 @@ pub fn Roster.find(self, id: Str) -> Person? { @people.first_where(person => per
 
 pub fn Roster.players(self) -> List<Person> { @people.filter(person => person.role == :player) }
 
+pub fn Roster.friend_named(self, typed: Str) -> Person? {
+  @people.first_where(person => person.role == :friend and is_same_name(person.name(), typed))
+}
+
 pub fn Roster.next_id(self, role: Role, token: Str) -> Text {
   latest = @people.map(person => Int(number_of(person.id))).max() else 0
   "{role.name}/{latest + 1}/{token}"
