@@ -29,7 +29,7 @@ h3 { font-size: 1.25rem; }
 
 .masthead { display: grid; gap: 0.25rem; margin-bottom: 0.75rem; scroll-margin-top: 2rem; }
 .masthead p, .caption { color: var(--plain); }
-.caption, .alert { overflow-wrap: anywhere; }
+.caption, .alert, dialog { overflow-wrap: anywhere; }
 .caption { font-size: 0.875rem; }
 
 .screen, section.plate { display: grid; grid-template-columns: minmax(0, 1fr); gap: 0.8rem; }

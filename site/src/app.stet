@@ -19,7 +19,9 @@ claim never uses Storage.set except [
   people.add_answer,
   people.start_over,
   people.add_player,
-  people.rename, people.keep_friend, people.replace_friend,
+  people.rename,
+  people.keep_friend,
+  people.replace_friend,
   people.remove,
   player.save_turn,
 ]

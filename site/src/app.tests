@@ -2,7 +2,9 @@ import json
 import random
 import test_tabs { css, open_tab, wait }
 import ./answers { Answer }
-import ./browsing { open_with, pick, play_as_tail_watcher, rename, saved_in, shown_pair, tick_in }
+import ./browsing {
+  open_crowded, open_with, pick, play_as_tail_watcher, rename, saved_in, shown_pair, tick_in,
+}
 import ./helpers { over }
 import ./pacing { Pacing }
 import ./saved { Saved }
@@ -542,6 +544,44 @@ test "every screen fits a phone" {
     tab.click(control)
     expect not tab.overflows_horizontally(css("html"))
   }
+}
+
+test "every screen and dialog fits a phone with 24 long names" {
+  set_time_limit(120s)
+  tab = open_crowded()
+  tab.set_frame_rate(4)
+  tab.resize(360, 800)
+  tab.visit(link_to(Pacing.tinker(), "M".repeat(30), "/"))
+  for control in ["Halfway", "Answers", "Judge", "Friend"] {
+    tab.click(control)
+    expect not tab.overflows_horizontally(css("html"))
+  }
+
+  tab.type("Compare this ruler", "{"W".repeat(28)}24")
+  expect tab.count(css(".line-up li")) == 25 and tab.count(css(".clearest")) == 1
+  expect not tab.overflows_horizontally(css("html, .plate"))
+  for (control, opened) in [
+    ("Rename", "dialog"), ("Remove…", "dialog"), (css("#turn"), "[role=menu]"),
+  ] {
+    tab.click(control)
+    box = tab.bounding_box(css(opened))
+    expect box.x >= 0.0 and box.x + box.width <= 360.0 and box.y + box.height <= 800.0
+    expect not tab.overflows_horizontally(css(opened))
+    tab.press("escape")
+  }
+
+  tab.click("Remove…")
+  tab.click("Remove {"W".repeat(28)}24")
+  expect not tab.overflows_horizontally(css("dialog"))
+}
+
+test "a page of answers is compact on a phone" {
+  set_time_limit(120s)
+  tab = open_with(List.filled_by(30, i => over((0, 10), (10 + i % 5, 20))))
+  tab.resize(390, 800)
+  tab.click("Answers")
+  expect tab.count(css(".verdict")) == 25 and tab.bounding_box(css("main")).height < 2400.0
+  expect not tab.overflows_horizontally(css("html, .answers"))
 }
 
 test "random use never breaks the page" {

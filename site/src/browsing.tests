@@ -2,13 +2,33 @@
 import json
 import test_tabs { BrowserTab, css, open_tab, wait }
 import ./answers { Answer }
-import ./cards { Card }
+import ./cards { Card, KeptRuler }
+import ./helpers { di, over }
 import ./saved { Saved }
 
 pub fn open_with(answers: List<Answer>, browser: Str = "tab") -> BrowserTab {
   tab = open_tab("/", browser: browser)
   tab.store(:local, "answers", "\{\"answers\":{json.encode(answers)}}")
   tab.reload()
+  tab
+}
+
+// 20 players who have an answer each, and 4 kept friends, all with the widest names there can be.
+pub fn open_crowded() -> BrowserTab {
+  tab = open_with([over((0, 10), (10, 20))])
+  for number in 1..=24 {
+    name = "{"W".repeat(28)}{number.zero_pad(2)}"
+    if number > 20 {
+      tab.store(:local, "friend/{number}/x", json.encode(Card { name, ruler: KeptRuler.of(di()) }))
+    } else if number > 1 {
+      answer = json.encode(over((0, number - 1), (number - 1, 20)))
+      tab.store(:local, "player/{number}/x", json.encode(Card { name }))
+      tab.store(:local, "answers/player/{number}/x", "\{\"answers\":[{answer}]}")
+    } else {
+      tab.store(:local, "player/1", json.encode(Card { name }))
+    }
+  }
+
   tab
 }
 
@@ -76,7 +96,10 @@ pub fn pick(tab: BrowserTab, number: Int) {
 }
 
 pub fn answer_with(tab: BrowserTab, pair: (Int, Int)) {
-  pick(tab, [1, 2].first_where(it => shown_pair(tab, it) == pair) else panic("that pair isn't shown"))
+  pick(
+    tab,
+    [1, 2].first_where(it => shown_pair(tab, it) == pair) else panic("that pair isn't shown"),
+  )
 }
 
 // Plays a round as someone who sees each of the first five steps as three times as big as a later

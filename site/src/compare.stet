@@ -15,6 +15,9 @@ import ./theater { Theater }
 import ./two_rulers { TwoRulers }
 import ./wording
 
+// A longer line-up can push the comparison out of sight, so it gets a button that leads there.
+const longest_short_line_up = 4
+
 // What's been typed is kept here, so that it outlasts a visit to another screen.
 var pasted = ""
 var name_to_keep = ""
@@ -76,10 +79,10 @@ pub view Compare(on.judge) {
       <button class="primary" on.click={on.judge()}>"Start judging"</button>
     </div>
   }
+  <LineUp/>
   if @members.first_where(it => it.source == :address) is some(member) {
     <KeepRuler key={router.url} sent={member.pacing}/>
   }
-  <LineUp/>
   if @first is some(first) and @second is some(second) {
     (one, other) = line_up.as_compared(first, second, player.id)
     <section class="plate verdict">
@@ -142,7 +145,12 @@ view KeepRuler(sent: Pacing) {
 
 view LineUp() {
   <section class="plate">
-    <h2>"The line-up"</h2>
+    <header class="heading">
+      <h2>"The line-up"</h2>
+      if @members.size > longest_short_line_up {
+        <button on.click={Window.scroll_to("choosers")}>"Compare two"</button>
+      }
+    </header>
     if not everyone.waiting.is_empty() {
       <p class="caption pending" role="status">
         "Working out {everyone.waiting.size.with_noun("more ruler", "more rulers")}…"

@@ -47,7 +47,7 @@ pub view History() {
       <h2>"Every answer is kept"</h2>
       <button on.click={ask_to_start_over()}>"Start over"</button>
     </header>
-    <data_table.Table table={@table} label="Your answers">
+    <data_table.Table table={@table} label="Your answers" class="answers" cards={false}>
       view cell(row, field) { <Cell row={row} field={field}/> }
     </data_table.Table>
     <data_table.Footer table={@table}/>

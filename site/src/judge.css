@@ -1,5 +1,7 @@
 .progress { display: flex; align-items: center; gap: 0.75rem; color: var(--plain); white-space: nowrap; }
-progress { width: 9rem; }
+progress { width: 9rem; height: 0.75rem; border: 1px solid var(--plain); background: var(--plate); }
+progress::-webkit-progress-bar { height: 100%; background: var(--plate); }
+progress::-webkit-progress-value { height: 100%; border-radius: 0; }
 
 .pair { display: grid; grid-template-columns: 1fr; gap: 0.5rem; height: auto; cursor: pointer; }
 .shapes { display: grid; grid-template-columns: 1fr 1fr; gap: 0.5rem; }

@@ -60,7 +60,10 @@ pub fn start_over(id: Str) {
   _ = @unsaved.swap_remove(id)
   save_answers(id, Saved())
   for key in old_copies(id) { _ = Storage.set(:local, key, none) }
-  if player.is_damaged() { _ = Storage.set(:local, id, json.encode(Card { name: player.name() })) }
+  if player.is_damaged() {
+    _ = Storage.set(:local, id, json.encode(Card { name: player.name() }))
+  }
+
   catch_up()
 }
 

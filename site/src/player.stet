@@ -35,7 +35,9 @@ pub task save_turn {
   _ = Storage.set(:session, "turn", @id)
 }
 
-fn earliest_id() -> Text { people.all.players().first()?.id else panic("there's always a player") }
+fn earliest_id() -> Text {
+  people.all.players().first()?.id else panic("there's always a player")
+}
 
 pub fn give_turn(id: Str) {
   people.catch_up()

@@ -22,7 +22,9 @@ pub fn Saved.add(edit self, answer: Answer) {
   @answers.push(answer)
 }
 
-pub fn read_or_new(text: Str?) -> Saved { if text is some(it) { read(it) } else { Saved() } }
+pub fn read_or_new(text: Str?) -> Saved {
+  if text is some(it) { read(it) } else { Saved() }
+}
 
 fn read(text: Str) -> Saved {
   // Whatever was written reads back the same.

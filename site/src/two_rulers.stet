@@ -2,12 +2,13 @@
 import ./creature { Creature }
 import ./differences
 import ./pacing { Pacing }
-import ./ruler { Level, full_length }
+import ./ruler { Level }
 import ./stages { Stage, last_stage, ticks_per_stage }
 import ./wording
 
-const wood_height = 46
-const gap_height = 110
+// Heights are in pixels and places along a ruler are in percent, so a phone gets it just as tall.
+const wood_height = 36
+const gap_height = 90
 const lower_top = wood_height + gap_height
 
 pub view TwoRulers(upper: Pacing, lower: Pacing) {
@@ -19,7 +20,7 @@ pub view TwoRulers(upper: Pacing, lower: Pacing) {
     <div>
       <p class="owner" style.color={upper.tint.color}>{upper.name}</p>
       <svg
-        viewBox="-20 -2 {full_length + 40} {lower_top + wood_height + 4}"
+        height={lower_top + wood_height}
         role="img"
         aria-label="Both rulers, with a line that joins their marks at each stage"
       >
@@ -33,9 +34,9 @@ pub view TwoRulers(upper: Pacing, lower: Pacing) {
           />
         }
         if @found.clearest is some(stage) {
-          middle = (upper.ruler.marks[stage] + lower.ruler.marks[stage]) / 2
+          middle = wording.percent((upper.ruler.marks[stage] + lower.ruler.marks[stage]) / 2)
           <g class="named">
-            <circle cx={middle} cy={wood_height + gap_height / 2}/>
+            <circle cx={middle} cy={wood_height + gap_height / 2} r="15"/>
             <text x={middle} y={wood_height + gap_height / 2}>"{stage}"</text>
           </g>
         }
@@ -60,19 +61,22 @@ view Wood(pacing: Pacing, top: Int, is_upper: Bool) {
   inward = if is_upper { -1 } else { 1 }
 
   <g class="wood" style.color={pacing.tint.color}>
-    <rect x="-18" y={top} width={full_length + 36} height={wood_height} rx="5"/>
+    <rect x="-12" y={top} width="100%" height={wood_height} rx="5"/>
     for stage, mark in pacing.ruler.marks key stage {
-      <line x1={mark} y1={edge} x2={mark} y2={edge + inward * 12}/>
-      if stage % 5 == 0 { <text x={mark} y={edge + inward * 29}>"{stage}"</text> }
+      x = wording.percent(mark)
+      <line x1={x} y1={edge} x2={x} y2={edge + inward * 10}/>
+      if stage % 5 == 0 { <text x={x} y={edge + inward * 22}>"{stage}"</text> }
     }
   </g>
 }
 
 view Join(from: Level, to: Level, differs: Bool) {
+  (upper_x, lower_x) = (wording.percent(from), wording.percent(to))
+
   <g class="join" class.differs={differs}>
-    <line x1={from} y1={wood_height} x2={to} y2={lower_top}/>
+    <line x1={upper_x} y1={wood_height} x2={lower_x} y2={lower_top}/>
     if differs {
-      <circle cx={from} cy={wood_height}/> <circle cx={to} cy={lower_top}/>
+      <circle r="4" cx={upper_x} cy={wood_height}/> <circle r="4" cx={lower_x} cy={lower_top}/>
     }
   </g>
 }
