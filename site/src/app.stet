@@ -26,6 +26,7 @@ claim never uses Storage.set except [
   player.save_turn,
 ]
 
+claim before Storage.set_if_unchanged(_, _, _, _) { false }
 claim before people.start_over(_) { dialog.confirm returned true }
 claim before people.replace_friend(_, _, _) { dialog.confirm returned true }
 claim before people.remove(_) { dialog.confirm returned true }

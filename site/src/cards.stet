@@ -2,6 +2,7 @@
 import json { Json }
 import unicode
 import ./pacing { Pacing }
+import ./ruler { full_length }
 import ./saved
 import ./sharing { longest_name }
 
@@ -14,6 +15,9 @@ pub data Card { name: Text, ruler: KeptRuler? = none, damaged: List<Text> = [] }
 pub Card is Json { is_saved = true }
 
 pub fn KeptRuler.of(pacing: Pacing) -> KeptRuler {
+  require pacing.margins.all(margin => 0 <= margin <= full_length)
+  claim result.pacing("") is some(it) and it.ruler == pacing.ruler and it.margins == pacing.margins
+
   KeptRuler {
     marks: sharing.write_levels(pacing.ruler.marks),
     margins: sharing.write_levels(pacing.margins),

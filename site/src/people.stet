@@ -8,7 +8,7 @@ import storage
 import ./answers { Answer }
 import ./cards { Card, KeptRuler }
 import ./pacing { Pacing }
-import ./roster { Refusal, Roster, answers_key, first_id, ids_among, old_copies }
+import ./roster { Refusal, Roster, answers_key, first_id, ids_among, keys_of, old_copies }
 import ./saved { Saved }
 
 // A player's answers that this tab couldn't save, and the stored text that they're to replace.
@@ -44,6 +44,8 @@ pub fn answers_text(id: Str) -> Text? {
 }
 
 pub fn add_answer(id: Str, answer: Answer) {
+  claim before Storage.set(_, key, _) { key == answers_key(id) and Saved.add called }
+
   @all = read_roster()
   if @all.find(id) is none { return }
 
@@ -54,6 +56,8 @@ pub fn add_answer(id: Str, answer: Answer) {
 }
 
 pub fn start_over(id: Str) {
+  claim before Storage.set(_, key, _) { keys_of(id).has(key) }
+
   catch_up()
   player = @all.find(id) else return
 
@@ -70,8 +74,9 @@ pub fn start_over(id: Str) {
 // A tab that has fallen behind doesn't write over what another has saved since.
 fn save_answers(id: Str, answers: Saved) {
   text = json.encode(answers)
-  over = if @unsaved.get(id) is some(it) { it.over } else { Storage.get(:local, answers_key(id)) }
-  if Storage.set_if_unchanged(:local, answers_key(id), over, text) {
+  newest = Storage.get(:local, answers_key(id))
+  over = if @unsaved.get(id) is some(it) { it.over } else { newest }
+  if over == newest and Storage.set(:local, answers_key(id), text) {
     @stored[id] = text
     _ = @unsaved.swap_remove(id)
   } else {
@@ -81,13 +86,14 @@ fn save_answers(id: Str, answers: Saved) {
 
 // Gives the new player's id.
 pub fn add_player(typed: Str) -> Text fails Refusal {
+  claim never uses Storage.set except [save_new_card]
+  claim before save_new_card(_, _) { Roster.name_for returned _ }
+
   catch_up()
   name = @all.name_for(none, typed)
 
   // The first player needs no card while they're alone, but would vanish without one now.
-  if @all.find(first_id) is some(first) and Storage.get(:local, first_id) is none {
-    save_new_card(first_id, first.card)
-  }
+  if @all.find(first_id) is some(first) { save_new_card(first_id, first.card) }
 
   id = @all.next_id(:player, page.uuid())
   save_new_card(id, Card { name })
@@ -95,6 +101,8 @@ pub fn add_player(typed: Str) -> Text fails Refusal {
 }
 
 pub fn rename(id: Str, typed: Str) fails Refusal {
+  claim before Storage.set(_, key, _) { key == id and Roster.name_for returned _ }
+
   catch_up()
   player = @all.find(id) else fail Refusal.gone
   name = @all.name_for(id, typed)
@@ -102,35 +110,47 @@ pub fn rename(id: Str, typed: Str) fails Refusal {
 }
 
 pub fn keep_friend(typed: Str, sent: Pacing) fails Refusal {
+  claim never uses Storage.set except [save_new_card]
+  claim before save_new_card(_, _) { Roster.name_for returned _ }
+
   catch_up()
   name = @all.name_for(none, typed)
   save_new_card(@all.next_id(:friend, page.uuid()), Card { name, ruler: KeptRuler.of(sent) })
 }
 
 pub fn replace_friend(id: Str, typed: Str, sent: Pacing) fails Refusal {
+  claim before Storage.set(_, key, _) { key == id and Roster.name_for returned _ }
+
   catch_up()
   if @all.find(id) is none { fail Refusal.gone }
   save_card(id, Card { name: @all.name_for(id, typed), ruler: KeptRuler.of(sent) })
 }
 
 pub fn remove(id: Str) fails Refusal {
+  claim before Storage.set(_, key, _) { keys_of(id).has(key) and Roster.can_remove returned true }
+
   catch_up()
   if not @all.can_remove(id) { fail Refusal.last_player }
 
   // The card goes last, or another tab would find answers with no name for a moment.
-  for key in old_copies(id) + [answers_key(id), id] {
+  for key in keys_of(id) {
     if not Storage.set(:local, key, none) { fail Refusal.unsaved }
   }
 
   catch_up()
 }
 
+// Leaves any card that's already there as it is.
 fn save_new_card(id: Str, card: Card) fails Refusal {
-  if not Storage.set_if_unchanged(:local, id, none, json.encode(card)) { fail Refusal.unsaved }
-  catch_up()
+  claim before save_card(key, _) { Storage.get(key: key) returned none }
+  claim never uses Storage.set except [save_card]
+
+  if Storage.get(:local, id) is none { save_card(id, card) }
 }
 
 fn save_card(id: Str, card: Card) fails Refusal {
+  claim before Storage.set(_, key, _) { key == id }
+
   if not Storage.set(:local, id, json.encode(card)) { fail Refusal.unsaved }
   catch_up()
 }

@@ -29,6 +29,15 @@ pub fn old_copies(id: Str) -> List<Text> {
   if id == first_id { ["answers.replaced", "answers.unread"] } else { [] }
 }
 
+// A person's card is the last of their keys.
+pub fn keys_of(id: Str) -> List<Text> { old_copies(id) + [answers_key(id), id] }
+
+// No two people share a key, so what's saved or erased for one is never another's.
+pub proof fn keys_are_apart(one: Str, other: Str) {
+  require role_of(one) is not none and role_of(other) is not none and one != other
+  claim every key in keys_of(one) { not keys_of(other).has(key) }
+}
+
 // A player is found by their answers too, so that losing a card doesn't lose those.
 pub fn ids_among(keys: [Text]) -> List<Text> {
   var ids = Set<Text>()
@@ -41,7 +50,15 @@ pub fn ids_among(keys: [Text]) -> List<Text> {
   ids.keys().sorted_by(id => number_of(id))
 }
 
-fn role_of(id: Str) -> Role? { Role.from_name(id.cut('/').0) }
+fn role_of(id: Str) -> Role? {
+  if id.starts_with("player/") {
+    :player
+  } else if id.starts_with("friend/") {
+    :friend
+  } else {
+    none
+  }
+}
 
 fn number_of(id: Str) -> u32 { u32.of(id.cut('/').1?.cut('/').0.to_int() else 0) else 0 }
 

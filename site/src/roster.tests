@@ -10,7 +10,8 @@ fn names_in(roster: Roster) -> List<Text> { roster.people.map(person => person.c
 
 test "the first player is there until there's another, and for as long as they have answers" {
   expect ids_among([]) == [first_id]
-  expect ids_among(["friend/2/x", "answers.replaced", "other"]) == [first_id, "friend/2/x"]
+  expect ids_among(["friend/2/x", "answers.replaced", "player", "other"])
+    == [first_id, "friend/2/x"]
   expect ids_among(["player/2/x"]) == ["player/2/x"]
   expect ids_among(["answers", "player/1", "player/2/x"]) == [first_id, "player/2/x"]
 }

@@ -1,6 +1,7 @@
 // A ruler travels in a link, as its marks and its margins. The answers stay at home.
 import unicode
 import url
+import ./differences
 import ./fit { Fit }
 import ./pacing { Pacing }
 import ./ruler { Ruler, are_marks, full_length }
@@ -45,6 +46,7 @@ fn as_received(fit: Fit) -> Pacing? {
   claim result is some(it)
     and it.ruler == fit.ruler
     and it.halfway_range() == Pacing.yours(fit).halfway_range()
+    and differences.is_sent_as(Pacing.yours(fit), it)
 
   read_pacing("", write_levels(fit.ruler.marks), write_levels(fit.margins))
 }
@@ -56,6 +58,18 @@ pub proof fn friends_agree(one: Fit, other: Fit) {
     and Pacing.yours(one)
       .halfway_against(from_other)
       .agrees_with(Pacing.yours(other).halfway_against(from_one))
+}
+
+// They find the same differing stages too, and name the same one.
+pub proof fn friends_find_the_same_differences(one: Fit, other: Fit) {
+  claim as_received(one) is some(from_one)
+    and as_received(other) is some(from_other)
+    and differences.between(Pacing.yours(one), from_other)
+      .agrees_with(differences.between(Pacing.yours(other), from_one))
+
+  if as_received(one) is some(from_one) and as_received(other) is some(from_other) {
+    differences.sides_agree(Pacing.yours(one), from_one, Pacing.yours(other), from_other)
+  }
 }
 
 pub fn write_levels(levels: [Int]) -> Text {
