@@ -1,3 +1,4 @@
+import random
 import test_tabs { BrowserTab, css, open_tab, role, wait }
 import ./answers { Answer }
 import ./browsing {
@@ -237,4 +238,66 @@ test "a yes or a new name that comes after a removal doesn't bring the player ba
   say_yes(aki)
   bo.click(if is_renaming { "Save" } else { "Erase" })
   expect aki.stored_keys(:local) == ["player/1"]
+}
+
+type Step = answer | add | switch | rename | start_over | remove | reload
+
+test "whatever two tabs do, each player has just the answers given under their name" {
+  set_time_limit(120s)
+  var rng = random.new(each(1..=4))
+  var steps = (Step.all + List.filled(4, Step.answer)).flat_map(step => [(0, step), (1, step)])
+  rng.shuffle(edit steps)
+
+  // The model is the players in the order that they came, and the name on each tab's turn.
+  var players: List<(Text, List<Answer>)> = [("Aki", []), ("Bo", [])]
+  var turns: List<Text> = ["Aki", "Bo"]
+  (aki, bo) = aki_and_bo()
+  for count, (side, step) in steps {
+    tab = if side == 0 { aki } else { bo }
+    own = players.find_where(it => it.0 == turns[side])
+    (new_name, anyone) = ("No. {count}", rng.below(players.size))
+    match (step, own) {
+      (:answer, some(at)) => {
+        players[at].1.push(over(shown_pair(tab, 1), shown_pair(tab, 2)))
+        tab.press("1")
+      }
+      (:answer, none) => tab.press("1")
+      (:add, _) => {
+        add_player(tab, new_name)
+        players.push((new_name, []))
+        turns[side] = new_name
+      }
+      (:switch, _) => {
+        turns[side] = players[anyone].0
+        switch_to(tab, turns[side])
+      }
+      (:rename, some(at)) => {
+        rename(tab, new_name)
+        turns = turns.map(name => if name == players[at].0 { new_name } else { name })
+        players[at].0 = new_name
+      }
+      (:start_over, some(at)) if not players[at].1.is_empty() => {
+        for control in ["Answers", "Start over", "Erase", "Judge"] { tab.click(control) }
+        players[at].1.clear()
+      }
+      (:remove, _) if players.size > 1 => {
+        ask_to_remove(tab, players.remove(anyone).0)
+        say_yes(tab)
+        if own == anyone { turns[side] = players[0].0 }
+      }
+      (:reload, _) => tab.reload()
+      else => continue
+    }
+
+    wait(1s)
+    for (name, answers) in players { expect answers_of(tab, name) == answers }
+    expect tab.stored_keys(:local).count(key => key.starts_with("player/")) == players.size
+    for i, it in [aki, bo] {
+      if players.first_where(player => player.0 == turns[i]) is some((name, answers)) {
+        expect turn_in(it) == name and it.is_visible("Question {answers.size + 1} of 30")
+      } else {
+        expect it.has_text(role(:alert), "was removed in another tab")
+      }
+    }
+  }
 }
