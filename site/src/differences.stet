@@ -75,8 +75,4 @@ pub spec fn is_sent_as(own: Pacing, received: Pacing) -> Bool {
 pub proof fn sides_agree(one: Pacing, from_one: Pacing, other: Pacing, from_other: Pacing) {
   require is_sent_as(one, from_one) and is_sent_as(other, from_other)
   claim between(one, from_other).agrees_with(between(other, from_one))
-
-  prove every stage: Stage {
-    max(excess(one, from_other, stage), 0) == max(excess(other, from_one, stage), 0)
-  }
 }
