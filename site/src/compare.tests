@@ -238,6 +238,12 @@ test "rulers whose halfways agree differ at some stages, and the clearest is nam
     == ["Cy: {for_cy} of the way", "Di: {for_di} of the way"]
 }
 
+test "four or more differing stages in a row are given as a range" {
+  (margin, listed) = each((10, "stages 2 to 8"), (50, "stages 4, 5 and 6"))
+  tab = compare_cy_with(di(margin: margin), true)
+  expect tab.has_text(css("#differing"), "That's at {listed}.")
+}
+
 test "rulers that differ nowhere say so" {
   tab = compare_cy_with(di(margin: 110), each(false, true))
   expect tab.is_visible("No stage tells these rulers apart yet") and tab.count(css(".differs")) == 0

@@ -4,6 +4,9 @@ import ./roster { Refusal, most_people }
 import ./sharing { longest_name }
 import ./stages { Stage, Tick, ticks_per_stage }
 
+// Fewer stages in a row than this are spelled out.
+const fewest_in_range = 4
+
 pub fn percent(level: Int) -> Text { "{level / 10}.{level % 10}%" }
 
 pub fn margin(level: Int) -> Text { "±{percent(level)}" }
@@ -36,8 +39,22 @@ pub fn stage(tick: Int) -> Text {
   "{tenths / 10}.{tenths % 10}"
 }
 
+// As in "stages 2 to 8, 11 and 12".
 pub fn stages(numbers: [Stage]) -> Text {
-  "{if numbers.size == 1 { "stage" } else { "stages" }} {series(numbers.map(it => "{it}"))}"
+  var words = List<Text>(), start = 0
+  for at, number in numbers {
+    if numbers.get(at + 1) == number + 1 { continue }
+    run = numbers[start..at + 1]
+    if run.size >= fewest_in_range {
+      words.push("{run[0]} to {number}")
+    } else {
+      words.append(run.map(it => "{it}"))
+    }
+
+    start = at + 1
+  }
+
+  "{if numbers.size == 1 { "stage" } else { "stages" }} {series(words)}"
 }
 
 // As in "4, 5 and 6".
