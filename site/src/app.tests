@@ -584,6 +584,28 @@ test "a page of answers is compact on a phone" {
   expect not tab.overflows_horizontally(css("html, .answers"))
 }
 
+test "each heading of Answers has room of its own on a phone" {
+  set_time_limit(120s)
+  tab = open_with([over((0, 10), (10, 20))])
+  tab.resize(each(320, 390), 800)
+  tab.click("Answers")
+  expect tab.texts(css("thead th")) == [
+    "Answer",
+    "More different",
+    "Less different",
+    "Against the earlier ones",
+    "Uncertainty after",
+  ]
+
+  boxes = List.filled_by(5, i => tab.bounding_box(css("thead th:nth-child({i + 1})")))
+  for i, one in boxes {
+    expect not tab.overflows_horizontally(css("thead th:nth-child({i + 1})"))
+    for other in boxes[i + 1..] {
+      expect other.x - (one.x + one.width) >= 3.0 or other.y - (one.y + one.height) >= 3.0
+    }
+  }
+}
+
 test "random use never breaks the page" {
   set_time_limit(120s)
   tab = open_with([over((0, 10), (10, 20))])
