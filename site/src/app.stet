@@ -17,6 +17,7 @@ import ./wording
 // keys each of them may touch.
 claim never uses Storage.set except [
   people.add_answer,
+  people.take_back,
   people.start_over,
   people.add_player,
   people.rename,
@@ -34,9 +35,13 @@ claim before people.remove(_) { dialog.confirm returned true }
 // This is the usual limit on a system's double click, and the one that Stet's own controls use.
 const double_click_time = 500ms
 
-const choice_keys: List<Command<Choice>> = [
-  Command { id: Choice.first, label: "Pair 1 differs more", keys: "1" },
-  Command { id: Choice.second, label: "Pair 2 differs more", keys: "2" },
+type Move = choose(Choice) | take_back
+
+const judge_keys: List<Command<Move>> = [
+  Command { id: Move.choose(:first), label: "Pair 1 differs more", keys: "1" },
+  Command { id: Move.choose(:second), label: "Pair 2 differs more", keys: "2" },
+  Command { id: Move.take_back, label: "Take back", keys: "u" },
+  Command { id: Move.take_back, label: "Take back", keys: "shift+u" },
 ]
 
 table Screen | label: Str {
@@ -63,9 +68,18 @@ action choose(choice: Choice) {
   await sleep(double_click_time)
 }
 
+// The question that comes back has been seen, so it can be answered without the pause.
+fn take_back() {
+  if people.take_back(player.id) { choose.stop() }
+}
+
 fn press_key(event: KeyEvent) {
   if event.repeat or @screen != :judge { return }
-  if @listener.press(event, choice_keys) is some(choice) { choose(choice) }
+  move = @listener.press(event, judge_keys) else return
+  match move {
+    :choose(choice) => choose(choice)
+    :take_back => take_back()
+  }
 }
 
 view Page() {
@@ -92,7 +106,7 @@ view Page() {
         _ if player.person is none => <Removed/>
         :judge => {
           <Invitation/>
-          <Judge on.choose={choose(value)}/>
+          <Judge on.choose={choose(value)} on.take_back={take_back()}/>
         }
         :friend => <Compare on.judge={show(:judge)}/>
         // Start over is there, and damaged text can be erased even if it held no whole answer.

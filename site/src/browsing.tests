@@ -47,6 +47,14 @@ pub fn answers_of(tab: BrowserTab, name: Str) -> List<Answer> {
   json.try_decode<Saved>(text)?.answers else panic("{name}'s answers can't be read")
 }
 
+// The first tab is on Aki's turn, and the second on Bo's.
+pub fn aki_and_bo() -> (BrowserTab, BrowserTab) {
+  (aki, bo) = (open_tab("/"), open_tab("/"))
+  rename(aki, "Aki")
+  add_player(bo, "Bo")
+  (aki, bo)
+}
+
 pub fn turn_in(tab: BrowserTab) -> Text { tab.texts(css("#turn strong")).join("") }
 
 pub fn switch_to(tab: BrowserTab, name: Str) {
@@ -86,6 +94,10 @@ pub fn shown_pair(tab: BrowserTab, number: Int) -> (Int, Int) {
   )
 }
 
+pub fn shown_question(tab: BrowserTab) -> ((Int, Int), (Int, Int)) {
+  (shown_pair(tab, 1), shown_pair(tab, 2))
+}
+
 pub fn tick_in(tab: BrowserTab, selector: Str) -> Int {
   tab.attribute(css(selector), "data-tick")?.to_int() else panic("no shape at {selector}")
 }
@@ -105,10 +117,12 @@ pub fn answer_with(tab: BrowserTab, pair: (Int, Int)) {
 // Plays a round as someone who sees each of the first five steps as three times as big as a later
 // one. That puts their halfway at stage 5.
 pub fn play_as_tail_watcher(tab: BrowserTab) {
-  for _ in 0..30 {
-    (first, second) = (shown_pair(tab, 1), shown_pair(tab, 2))
-    pick(tab, if seen_size(first) >= seen_size(second) { 1 } else { 2 })
-  }
+  for _ in 0..30 { answer_as_tail_watcher(tab) }
+}
+
+pub fn answer_as_tail_watcher(tab: BrowserTab) {
+  (first, second) = shown_question(tab)
+  pick(tab, if seen_size(first) >= seen_size(second) { 1 } else { 2 })
 }
 
 fn seen_size(pair: (Int, Int)) -> Int { pair.1 - pair.0 + 2 * (min(pair.1, 5) - min(pair.0, 5)) }

@@ -7,7 +7,10 @@ progress::-webkit-progress-value { height: 100%; border-radius: 0; }
 .shapes { display: grid; grid-template-columns: 1fr 1fr; gap: 0.5rem; }
 .prompt { color: var(--plain); text-align: center; }
 
-.feedback { min-height: 1.5em; color: var(--plain); text-align: center; }
+/* These keep their height whatever they say. A page that got shorter could scroll the pairs. */
+.take-back { display: flex; align-items: center; gap: 0.75rem; min-height: 2.75rem; }
+.take-back button { flex: none; }
+.feedback { align-content: center; min-height: 3.6em; line-height: 1.2; color: var(--plain); text-align: center; }
 .feedback strong { color: var(--you); font-weight: 500; }
 
 @media (hover: hover) {

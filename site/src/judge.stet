@@ -1,14 +1,16 @@
 // The screen that asks the questions.
+import icons { Icon }
 import widgets/shortcuts
 import ./answers { Pair }
 import ./creature { Creature }
+import ./people
 import ./player { answers_in_round }
 import ./questions { Choice }
 import ./stages { ticks_per_stage }
 import ./steaming_ruler { SteamingRuler }
 import ./wording
 
-pub view Judge(on.choose: Choice) {
+pub view Judge(on.choose: Choice, on.take_back) {
   <header class="heading">
     <h2>"Which pair looks more different?"</h2>
     <Progress/>
@@ -17,7 +19,7 @@ pub view Judge(on.choose: Choice) {
     <PairButton pair={player.question.first} number={1} keys="1" on.pick={on.choose(:first)}/>
     <PairButton pair={player.question.second} number={2} keys="2" on.pick={on.choose(:second)}/>
   </div>
-  <Feedback/>
+  <div class="halves"><TakeBack on.take_back={on.take_back()}/> <Feedback/></div>
   <section class="plate">
     <header class="heading">
       <h3>"Your ruler so far"</h3>
@@ -64,9 +66,34 @@ view PairButton(pair: Pair, number: Int, keys: shortcuts.Keys, on.pick) {
   </button>
 }
 
+view TakeBack(on.take_back) {
+  live obstacle: Text? = match people.offer?.standing {
+    some(:open(_)) => none
+    some(:used) => "Only one answer can be taken back."
+    some(:overtaken) => "Another tab changed your answers."
+    none if player.answer_count == 0 => "There's no answer to take back."
+    none => "No answer was just given in this tab."
+  }
+
+  <div class="take-back">
+    <button
+      aria-label="Take back"
+      aria-describedby="obstacle"
+      disabled={@obstacle is not none}
+      on.click={on.take_back()}
+    >
+      <Icon name={icons.undo_2}/> "Take back"
+      <span class="wide-only"><shortcuts.KeyCaps keys="u"/></span>
+    </button>
+    <p id="obstacle" class="caption">{@obstacle else ""}</p>
+  </div>
+}
+
 view Feedback() {
   <p class="feedback" role="status">
-    if player.fitted.entries.last() is some(entry) and entry.verdict != :fits {
+    if people.offer?.standing is some(:used) {
+      <strong>"Answer {player.answer_count + 1} was taken back."</strong>
+    } else if player.fitted.entries.last() is some(entry) and entry.verdict != :fits {
       <strong>
         "{wording.verdict(entry.verdict)}. It's kept, and the uncertainty has widened."
       </strong>

@@ -7,6 +7,7 @@ import page
 import storage
 import ./answers { Answer }
 import ./cards { Card, KeptRuler }
+import ./offer { Offer }
 import ./pacing { Pacing }
 import ./roster { Refusal, Roster, answers_key, first_id, ids_among, keys_of, old_copies }
 import ./saved { Saved }
@@ -19,6 +20,8 @@ pub var all = read_roster()
 // These are by id, and stay as text until they're needed.
 var stored = read_answers(@all)
 var unsaved = Map<Text, Unsaved>()
+
+pub var offer: Offer? = none
 
 live other_tabs = storage.watch("", on.outside_change: catch_up())
 
@@ -37,7 +40,24 @@ pub fn catch_up() {
   @stored = read_answers(roster)
   @unsaved.retain((id, _) => roster.find(id) is not none)
   @all = roster
+  check_offer()
 }
+
+// Reads nobody else's answers, so that they can't slow judging. Gives false if the player has gone.
+fn catch_up_on(id: Str) -> Bool {
+  @all = read_roster()
+  if @all.find(id) is none { return false }
+
+  @stored[id] = Storage.get(:local, answers_key(id))
+  check_offer()
+  true
+}
+
+fn check_offer() {
+  if edit @offer is some(it) { it.notice(@stored.get(it.id) else none) }
+}
+
+pub fn withdraw_offer() { @offer = none }
 
 pub fn answers_text(id: Str) -> Text? {
   if @unsaved.get(id) is some(it) { it.text } else { try @stored.get(id) }
@@ -46,13 +66,25 @@ pub fn answers_text(id: Str) -> Text? {
 pub fn add_answer(id: Str, answer: Answer) {
   claim before Storage.set(_, key, _) { key == answers_key(id) and Saved.add called }
 
-  @all = read_roster()
-  if @all.find(id) is none { return }
+  if not catch_up_on(id) { return }
 
-  @stored[id] = Storage.get(:local, answers_key(id))
-  var answers = saved.read_or_new(answers_text(id))
+  earlier = saved.read_or_new(answers_text(id))
+  var answers = copy earlier
   answers.add(answer)
   save_answers(id, answers)
+  @offer = Offer { id, stored: @stored[id], standing: :open(earlier) }
+}
+
+// Gives false if there was nothing to take back.
+pub fn take_back(id: Str) -> Bool {
+  claim before Storage.set(_, key, _) { key == answers_key(id) }
+
+  if not catch_up_on(id) { return false }
+  earlier = @offer?.earlier_for(id, @stored[id]) else return false
+
+  save_answers(id, earlier)
+  @offer = Offer { id, stored: @stored[id], standing: :used }
+  true
 }
 
 pub fn start_over(id: Str) {
@@ -61,6 +93,7 @@ pub fn start_over(id: Str) {
   catch_up()
   player = @all.find(id) else return
 
+  withdraw_offer()
   _ = @unsaved.swap_remove(id)
   save_answers(id, Saved())
   for key in old_copies(id) { _ = Storage.set(:local, key, none) }

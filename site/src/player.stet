@@ -41,9 +41,10 @@ fn earliest_id() -> Text {
 
 pub fn give_turn(id: Str) {
   people.catch_up()
+  if id != @id { people.withdraw_offer() }
   @id = id
 }
 
-pub fn give_turn_to_earliest() { @id = earliest_id() }
+pub fn give_turn_to_earliest() { give_turn(earliest_id()) }
 
 pub fn choose(choice: Choice) { people.add_answer(@id, @question.answer(choice)) }

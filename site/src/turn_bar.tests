@@ -1,9 +1,9 @@
 import random
-import test_tabs { BrowserTab, css, open_tab, role, wait }
+import test_tabs { css, open_tab, role, wait }
 import ./answers { Answer }
 import ./browsing {
-  add_player, all_saved, answer_with, answers_of, ask_to_remove, say_yes, open_with, pick, rename,
-  shown_pair, switch_to, turn_in,
+  add_player, aki_and_bo, all_saved, answer_with, answers_of, ask_to_remove, say_yes, open_with,
+  pick, rename, shown_pair, switch_to, turn_in,
 }
 import ./helpers { over }
 
@@ -144,14 +144,6 @@ test "a name that another tab has just taken is refused, even if this tab slept 
   tab.store(:local, "player/2/x", `{"name":"Bo"}`, is_heard: false)
   add_player(tab, "bo")
   expect tab.texts(role(:alert)) == ["There's already a player called Bo."]
-}
-
-// The first tab is on Aki's turn, and the second on Bo's.
-fn aki_and_bo() -> (BrowserTab, BrowserTab) {
-  (aki, bo) = (open_tab("/"), open_tab("/"))
-  rename(aki, "Aki")
-  add_player(bo, "Bo")
-  (aki, bo)
 }
 
 test "two tabs answer by turns, and one whose player is removed takes no more answers" {

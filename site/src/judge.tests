@@ -1,0 +1,195 @@
+import test_tabs { BrowserTab, css, open_tab, wait }
+import ./browsing {
+  add_player, aki_and_bo, all_saved, answer_as_tail_watcher, answer_with, answers_of, open_with,
+  pick, play_as_tail_watcher, rename, saved_in, say_yes, shown_question, switch_to,
+}
+import ./helpers { over }
+
+with test_tabs
+
+fn is_at(tab: BrowserTab, number: Int, uncertainty: Str) -> Bool {
+  tab.is_visible("Question {number} of 30") and tab.texts(css("#uncertainty")) == [uncertainty]
+}
+
+fn expect_no_offer(tab: BrowserTab, reason: Str) {
+  expect tab.is_disabled("Take back") and tab.texts(css("#obstacle")) == [reason]
+  (saved, screen) = (all_saved(tab), tab.screen())
+  tab.press("u")
+  expect all_saved(tab) == saved and tab.screen() == screen
+}
+
+test "an answer that's taken back leaves no trace, and its question is asked again" {
+  tab = open_tab("/")
+  answer_with(tab, (10, 20))
+  expect is_at(tab, 2, "±32.2%") and tab.texts(css("#obstacle")).join("") == ""
+  tab.click("Take back")
+  expect is_at(tab, 1, "±41.0%") and shown_question(tab) == ((0, 10), (10, 20))
+  expect tab.texts(css(".feedback")) == ["Answer 1 was taken back."]
+  tab.click("Halfway")
+  expect tab.is_visible("Still all tanuki")
+
+  tab.click("Judge")
+  answer_with(tab, (0, 10))
+  expect not tab.has_text(css(".feedback"), "taken back")
+  for _ in 0..2 {
+    tab.click("Answers")
+    expect tab.texts(css(".verdict")) == ["Fits"]
+    tab.click("Halfway")
+    expect tab.is_visible("Your halfway is stage 7.2 of 20")
+    tab.reload()
+  }
+}
+
+test "U takes back one answer, even in the half second after it" {
+  key = each("u", "shift+u")
+  tab = open_tab("/")
+  answer_with(tab, (0, 10))
+  tab.press("2")
+  expect is_at(tab, 3, "±23.7%")
+  wait(100ms)
+  tab.press(key)
+  expect is_at(tab, 2, "±32.2%") and shown_question(tab) == ((0, 6), (9, 20))
+  expect_no_offer(tab, "Only one answer can be taken back.")
+
+  answer_with(tab, (0, 6))
+  expect is_at(tab, 3, "±28.0%")
+  tab.click("Halfway")
+  expect tab.is_visible("Your halfway is stage 5.5 of 20")
+  tab.click("Judge")
+  tab.press(key)
+  expect is_at(tab, 2, "±32.2%") and saved_in(tab).answers == [over((0, 10), (10, 20))]
+}
+
+test "a contradiction can be taken back, and every screen and the link are as they were" {
+  tab = open_tab("/")
+  for number in [1, 1, 2, 2, 2, 2, 1] { pick(tab, number) }
+  before = other_screens(tab)
+  pick(tab, 2)
+  expect tab.has_text(css(".feedback"), "Contradicts") and other_screens(tab) != before
+  tab.click("Take back")
+  expect is_at(tab, 8, "±17.1%") and other_screens(tab) == before
+}
+
+// What Halfway, Answers and Friend say, and the player's link.
+fn other_screens(tab: BrowserTab) -> List<Text> {
+  var seen = List<Text>()
+  for screen in ["Halfway", "Answers", "Friend"] {
+    tab.click(screen)
+    seen.push(tab.screen())
+  }
+
+  seen.push(tab.value("Your link"))
+  tab.click("Judge")
+  seen
+}
+
+test "the offer ends at a reload or a change of turn, and the answer stays" {
+  tab = open_tab("/")
+  expect_no_offer(tab, "There's no answer to take back.")
+  answer_with(tab, (0, 10))
+  if each(false, true) {
+    tab.reload()
+  } else {
+    add_player(tab, "Bo")
+    expect_no_offer(tab, "There's no answer to take back.")
+    switch_to(tab, "Player 1")
+  }
+
+  expect_no_offer(tab, "No answer was just given in this tab.")
+  expect saved_in(tab).answers == [over((0, 10), (10, 20))]
+}
+
+test "starting over ends the offer, even if that can't be saved" {
+  tab = open_with([over((0, 10), (10, 20))])
+  pick(tab, 1)
+  tab.set_storage_full(each(false, true))
+  for control in ["Answers", "Start over", "Erase", "Judge"] { tab.click(control) }
+  expect_no_offer(tab, "There's no answer to take back.")
+}
+
+test "the offer outlasts a new name and other screens, where U does nothing" {
+  tab = open_tab("/")
+  answer_with(tab, (0, 10))
+  tab.click("Rename")
+  tab.press_in("Name", "shift+u")
+  tab.press_in("Name", "u")
+  tab.type("Name", "Uma Lu")
+  tab.press("enter")
+  tab.click(css("#turn"))
+  tab.press("u")
+  tab.click(css(".option", text: "Uma Lu"))
+  for control in ["Friend", "Halfway", "Answers", "Start over", "Cancel"] {
+    tab.click(control)
+    tab.press("u")
+  }
+
+  expect answers_of(tab, "Uma Lu") == [over((0, 10), (10, 20))]
+  tab.click("Judge")
+  tab.click("Take back")
+  expect answers_of(tab, "Uma Lu").is_empty()
+}
+
+test "of two tabs on one turn, only the last to answer can take back" {
+  (first, second) = (open_tab("/"), open_tab("/"))
+  answer_with(first, (0, 10))
+  answer_with(second, (0, 6))
+  expect_no_offer(first, "Another tab changed your answers.")
+  second.click("Take back")
+  expect is_at(first, 2, "±32.2%") and is_at(second, 2, "±32.2%")
+  expect_no_offer(first, "Another tab changed your answers.")
+  expect_no_offer(second, "Only one answer can be taken back.")
+}
+
+test "one player's taking back leaves another's answer, and their offer" {
+  (aki, bo) = aki_and_bo()
+  answer_with(aki, (0, 10))
+  answer_with(bo, (10, 20))
+  aki.click("Take back")
+  aki.click("Friend")
+  expect aki.texts(css(".line-up .name")) == ["Bo"]
+  expect aki.texts(css(".line-up .stage")) == ["Stage 12.8"]
+  bo.click("Take back")
+  expect answers_of(bo, "Aki").is_empty() and answers_of(bo, "Bo").is_empty()
+}
+
+test "the thirtieth answer leads to Halfway, and can be taken back from Judge" {
+  set_time_limit(120s)
+  tab = open_tab("/")
+  play_as_tail_watcher(tab)
+  expect tab.has_text(css("#evidence"), "±6.9%")
+  tab.click("Judge")
+  tab.click("Take back")
+  expect is_at(tab, 30, "±7.1%")
+  tab.click("Friend")
+  expect tab.texts(css(".badge")) == ["rough sketch"]
+  tab.click("Judge")
+  answer_as_tail_watcher(tab)
+  expect tab.has_text(css("#evidence"), "From 30 answers")
+}
+
+test "the pairs stay put whatever can be taken back, and the keys work after a click" {
+  set_time_limit(120s)
+  tab = open_tab("/")
+  tab.resize(each(320, 390, 700, 1280), 700)
+  for number in [1, 1, 2, 2, 2, 2, 1] { pick(tab, number) }
+  before = layout(tab)
+
+  // This answer gets the longest verdict that there is.
+  pick(tab, 2)
+  expect tab.has_text(css(".feedback"), "taken together") and layout(tab) == before
+  tab.click("Take back")
+  expect layout(tab) == before
+  tab.press("1")
+  expect tab.is_visible("Question 9 of 30") and layout(tab) == before
+  tab.reload()
+  expect layout(tab) == before and not tab.overflows_horizontally(css("html"))
+}
+
+// The page's height, and where the pairs and the button are on it.
+fn layout(tab: BrowserTab) -> List<F64> {
+  page = tab.bounding_box(css("main"))
+  boxes = [".pair:first-child", ".pair:last-child", ".take-back button"].map(
+    it => tab.bounding_box(css(it))
+  )
+  [page.height] + boxes.flat_map(box => [box.x, box.y - page.y, box.width, box.height])
+}
