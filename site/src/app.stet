@@ -25,6 +25,7 @@ claim never uses Storage.set except [
   people.replace_friend,
   people.remove,
   player.save_turn,
+  people.changed_key,  // This only reads, but any use of a StorageEvent counts as a write.
 ]
 
 claim before Storage.set_if_unchanged(_, _, _, _) { false }

@@ -1,4 +1,6 @@
+import json
 import test_tabs { BrowserTab, css, open_tab, wait }
+import ./answers { Answer }
 import ./browsing {
   add_player, aki_and_bo, all_saved, answer_as_tail_watcher, answer_with, answers_of, open_with,
   pick, play_as_tail_watcher, rename, saved_in, say_yes, shown_question, switch_to,
@@ -138,6 +140,47 @@ test "of two tabs on one turn, only the last to answer can take back" {
   expect is_at(first, 2, "±32.2%") and is_at(second, 2, "±32.2%")
   expect_no_offer(first, "Another tab changed your answers.")
   expect_no_offer(second, "Only one answer can be taken back.")
+}
+
+test "a tab that slept through another's change takes nothing back" {
+  tab = open_tab("/")
+  answer_with(tab, (0, 10))
+  theirs: List<Answer> =
+    each([], [over((10, 20), (0, 10))], [over((0, 10), (10, 20)), over((0, 6), (9, 20))])
+  tab.store(:local, "answers", "\{\"answers\":{json.encode(theirs)}}", is_heard: false)
+  tab.click("Take back")
+  expect saved_in(tab).answers == theirs and tab.is_visible("Question {theirs.size + 1} of 30")
+  expect_no_offer(tab, "Another tab changed your answers.")
+}
+
+test "a tab that hears of a change only once it's been undone takes nothing back" {
+  tab = open_tab("/")
+  answer_with(tab, (0, 10))
+  left = tab.stored(:local, "answers")
+  tab.store(:local, "answers", `{"answers":[]}`, is_heard: false)
+  tab.store(:local, "answers", left)
+  expect_no_offer(tab, "Another tab changed your answers.")
+}
+
+test "a tab that slept through another's answer, and then answered, takes back only its own" {
+  tab = open_tab("/")
+  missed: List<Answer> = [over((0, 10), (10, 20))]
+  tab.store(:local, "answers", "\{\"answers\":{json.encode(missed)}}", is_heard: false)
+  answer_with(tab, (10, 20))
+  tab.click("Take back")
+  expect saved_in(tab).answers == missed and is_at(tab, 2, "±32.2%")
+}
+
+test "taking back doesn't bring back a player who was removed" {
+  (_, bo) = aki_and_bo()
+  pick(bo, 1)
+  is_heard = each(false, true)
+  for (key, _) in all_saved(bo) {
+    if key != "player/1" { bo.store(:local, key, none, is_heard: is_heard) }
+  }
+
+  bo.press("u")
+  expect bo.stored_keys(:local) == ["player/1"] and bo.is_visible("Bo was removed in another tab")
 }
 
 test "one player's taking back leaves another's answer, and their offer" {

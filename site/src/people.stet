@@ -2,6 +2,7 @@
 //
 // A slot's key is fixed and these come and go, so they're kept with Storage. Each change reads what
 // it needs afresh, since a tab that was asleep has missed what the others saved.
+import browser
 import json
 import page
 import storage
@@ -26,6 +27,17 @@ pub var offer: Offer? = none
 live other_tabs = storage.watch("", on.outside_change: catch_up())
 
 pub live with_unsaved_changes = @all.players().filter(player => @unsaved.has(player.id))
+
+// A tab that hears late of a change and its undoing finds the text that it left. `storage.watch`
+// doesn't say whose answers changed, so the offer needs the browser's own event.
+task hear_of_undone_changes {
+  window.on_storage(event => {
+    key = changed_key(event)
+    if edit @offer is some(it) and key == answers_key(it.id) { it.standing = :overtaken }
+  })
+}
+
+pub fn changed_key(event: StorageEvent) -> Text? { event.key }
 
 fn read_roster() -> Roster {
   Roster.of(ids_among(Storage.keys(:local)).map(id => (copy id, Storage.get(:local, id))))
