@@ -195,6 +195,52 @@ test "one player's taking back leaves another's answer, and their offer" {
   expect answers_of(bo, "Aki").is_empty() and answers_of(bo, "Bo").is_empty()
 }
 
+test "taking back keeps damaged text, and the answers that were rescued from it" {
+  text = "{json.encode(over((0, 10), (10, 20)))}?"
+  tab = open_tab("/")
+  tab.store(:local, "answers", text)
+  pick(tab, 1)
+  tab.click("Take back")
+  tab.reload()
+  expect saved_in(tab).answers == [over((0, 10), (10, 20))] and saved_in(tab).damaged == [text]
+}
+
+fn warns(tab: BrowserTab) -> Bool { tab.has_text(css("body"), "couldn't be saved") }
+
+test "taking back the only unsaved answer leaves nothing to warn of" {
+  tab = if each(false, true) { open_tab("/") } else { open_with([over((0, 10), (10, 20))]) }
+  (saved, question) = (all_saved(tab), shown_question(tab))
+  tab.set_storage_full(true)
+  pick(tab, 1)
+  expect warns(tab)
+  tab.click("Take back")
+  expect not warns(tab) and all_saved(tab) == saved and shown_question(tab) == question
+}
+
+test "a taking back that can't be saved is warned of, and saved with the next answer" {
+  tab = open_tab("/")
+  answer_with(tab, (10, 20))
+  tab.set_storage_full(true)
+  tab.click("Take back")
+  expect warns(tab) and is_at(tab, 1, "±41.0%")
+  tab.set_storage_full(false)
+  answer_with(tab, (0, 10))
+  expect not warns(tab) and saved_in(tab).answers == [over((0, 10), (10, 20))]
+}
+
+test "a tab with unsaved answers doesn't save one that another has taken back" {
+  (first, second) = (open_tab("/"), open_tab("/"))
+  answer_with(first, (0, 10))
+  second.set_storage_full(true)
+  pick(second, 1)
+  second.set_storage_full(false)
+  first.click("Take back")
+  expect_no_offer(second, "Another tab changed your answers.")
+  pick(second, 1)
+  second.click("Take back")
+  expect warns(second) and saved_in(second).answers.is_empty()
+}
+
 test "the thirtieth answer leads to Halfway, and can be taken back from Judge" {
   set_time_limit(120s)
   tab = open_tab("/")

@@ -124,6 +124,9 @@ fn save_answers(id: Str, answers: Saved) {
   if over == newest and Storage.set(:local, answers_key(id), text) {
     @stored[id] = text
     _ = @unsaved.swap_remove(id)
+  } else if saved.read_or_new(newest) == answers {
+    // Taking back the only unsaved answer leaves nothing to save.
+    _ = @unsaved.swap_remove(id)
   } else {
     @unsaved[id] = Unsaved { text, over }
   }
