@@ -1,4 +1,5 @@
 import json
+import random
 import test_tabs { BrowserTab, css, open_tab, wait }
 import ./answers { Answer }
 import ./browsing {
@@ -239,6 +240,66 @@ test "a tab with unsaved answers doesn't save one that another has taken back" {
   pick(second, 1)
   second.click("Take back")
   expect warns(second) and saved_in(second).answers.is_empty()
+}
+
+type Step = answer | take_back | switch | start_over | visit_friend | reload
+
+test "whatever two tabs do, each player has just the answers that weren't taken back" {
+  set_time_limit(120s)
+  var rng = random.new(each(1..=4))
+  var steps = (Step.all + List.filled(4, Step.answer) + List.filled(4, Step.take_back)).flat_map(
+    step => [(0, step), (1, step)]
+  )
+  rng.shuffle(edit steps)
+
+  // The model has each player's answers, and each tab's turn and the question that it can go back
+  // to.
+  names: List<Text> = ["Aki", "Bo"]
+  var given = List.filled(2, List<Answer>()), turns = [0, 1]
+  var offers: List<((Int, Int), (Int, Int))?> = [none, none]
+  (one, other) = aki_and_bo()
+  for (side, step) in steps {
+    (tab, turn) = (if side == 0 { one } else { other }, turns[side])
+    before = copy given[turn]
+    match step {
+      :answer => {
+        (first, second) = shown_question(tab)
+        number = 1 + rng.below(2)
+        given[turn].push(if number == 1 { over(first, second) } else { over(second, first) })
+        offers[side] = (first, second)
+        pick(tab, number)
+      }
+      :take_back => {
+        tab.press("u")
+        if offers[side].take() is some(question) {
+          expect shown_question(tab) == question
+          _ = given[turn].pop()
+        }
+      }
+      :switch => {
+        (turns[side], offers[side]) = (1 - turn, none)
+        switch_to(tab, names[1 - turn])
+      }
+      :start_over if before.is_empty() => continue
+      :start_over => {
+        for control in ["Answers", "Start over", "Erase", "Judge"] { tab.click(control) }
+        given[turn].clear()
+        offers[side] = none
+      }
+      :visit_friend => for control in ["Friend", "Judge"] { tab.click(control) }
+      :reload => {
+        tab.reload()
+        offers[side] = none
+      }
+    }
+
+    if given[turn] != before and turns[1 - side] == turn { offers[1 - side] = none }
+    expect names.map(name => answers_of(tab, name)) == given
+    for i, it in [one, other] {
+      expect it.is_visible("Question {given[turns[i]].size + 1} of 30")
+      expect it.is_disabled("Take back") == (offers[i] is none)
+    }
+  }
 }
 
 test "the thirtieth answer leads to Halfway, and can be taken back from Judge" {
