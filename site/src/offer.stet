@@ -7,6 +7,10 @@ pub type Standing = open(earlier: Saved) | used | overtaken
 // `stored` is what storage held of this player's answers once this tab had last changed them.
 pub data Offer { id: Text, stored: Text?, standing: Standing }
 
+pub fn Offer.open(id: Str, stored: Str?, earlier: Saved) -> Offer {
+  Offer { id, stored, standing: :open(earlier) }
+}
+
 // Any other text is another tab's work. That ends the offer, even if the old text comes back.
 pub fn Offer.notice(edit self, newest: Str?) {
   claim @standing == if newest == old @stored { old @standing } else { :overtaken }

@@ -78,18 +78,28 @@ pub fn answers_text(id: Str) -> Text? {
 pub fn add_answer(id: Str, answer: Answer) {
   claim before Storage.set(_, key, _) { key == answers_key(id) and Saved.add called }
 
+  // What's offered back is this player's, and is all that was just saved but for this one answer.
+  claim before Offer.open(whose, _, kept) {
+    whose == id
+      and last save_answers(_, given) returned _
+      and given.answers == kept.answers + [answer]
+      and given.damaged == kept.damaged
+  }
+
   if not catch_up_on(id) { return }
 
   earlier = saved.read_or_new(answers_text(id))
   var answers = copy earlier
   answers.add(answer)
   save_answers(id, answers)
-  @offer = Offer { id, stored: @stored[id], standing: :open(earlier) }
+  @offer = Offer.open(id, @stored[id], earlier)
 }
 
 // Gives false if there was nothing to take back.
 pub fn take_back(id: Str) -> Bool {
   claim before Storage.set(_, key, _) { key == answers_key(id) }
+  claim never uses Storage.set except [save_answers]
+  claim before save_answers(_, kept) { last Offer.earlier_for(id: id) returned some(kept) }
 
   if not catch_up_on(id) { return false }
   earlier = @offer?.earlier_for(id, @stored[id]) else return false
