@@ -1,5 +1,6 @@
-.progress { display: flex; align-items: center; gap: 0.75rem; color: var(--plain); white-space: nowrap; }
-progress { width: 9rem; height: 0.75rem; border: 1px solid var(--plain); background: var(--plate); }
+/* Its width is fixed, so that what it says can't wrap the heading and move the pairs. */
+.progress { display: flex; align-items: center; gap: 0.75rem; width: min(18rem, 100%); color: var(--plain); white-space: nowrap; }
+progress { flex: 1; width: 0; height: 0.75rem; border: 1px solid var(--plain); background: var(--plate); }
 progress::-webkit-progress-bar { height: 100%; background: var(--plate); }
 progress::-webkit-progress-value { height: 100%; border-radius: 0; }
 

@@ -335,6 +335,17 @@ test "the pairs stay put whatever can be taken back, and the keys work after a c
   expect layout(tab) == before and not tab.overflows_horizontally(css("html"))
 }
 
+test "the pairs stay put when the thirtieth answer is taken back" {
+  set_time_limit(120s)
+  tab = open_with(List.filled(29, over((0, 10), (10, 20))))
+  tab.resize(each(320, 635, 650, 1280), 700)
+  pick(tab, 1)
+  tab.click("Judge")
+  before = layout(tab)
+  tab.click("Take back")
+  expect tab.is_visible("Question 30 of 30") and layout(tab) == before
+}
+
 // The page's height, and where the pairs and the button are on it.
 fn layout(tab: BrowserTab) -> List<F64> {
   page = tab.bounding_box(css("main"))
