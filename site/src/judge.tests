@@ -73,6 +73,62 @@ test "a contradiction can be taken back, and every screen and the link are as th
   expect is_at(tab, 8, "±17.1%") and other_screens(tab) == before
 }
 
+fn expect_contradiction_stays(tab: BrowserTab) {
+  expect_no_offer(tab, "A contradiction can't be taken back.")
+}
+
+test "a contradiction can't be taken back, at once or after a visit to Answers" {
+  tab = open_tab("/")
+  for number in [1, 1, 2, 2, 2, 2, 1] { pick(tab, number) }
+  expect tab.is_enabled("Take back")
+  tab.press("2")
+  wait(100ms)
+  expect_contradiction_stays(tab)
+
+  // Since nothing was taken back, the pause after the answer goes on.
+  tab.press("1")
+  for control in ["Answers", "Judge"] { tab.click(control) }
+  expect_contradiction_stays(tab)
+  for _ in 0..2 {
+    expect is_at(tab, 9, "±20.3%")
+    tab.click("Answers")
+    expect tab.texts(css(".verdict"))[7] == "Contradicts earlier answers taken together"
+    tab.reload()
+  }
+}
+
+test "an answer that fits can be taken back after a contradiction, which stays" {
+  tab = open_tab("/")
+  for number in [1, 2, 1, 2] { pick(tab, number) }
+  expect tab.has_text(css(".feedback"), "Contradicts answer 1.") and is_at(tab, 5, "±29.7%")
+  expect_contradiction_stays(tab)
+  pick(tab, 2)
+  expect is_at(tab, 6, "±18.5%")
+  tab.click("Take back")
+  expect is_at(tab, 5, "±29.7%")
+  expect_no_offer(tab, "Only one answer can be taken back.")
+}
+
+test "a guesser who presses U after each contradiction keeps them all" {
+  set_time_limit(120s)
+  tab = open_tab("/")
+  var contradicting = List<Int>()
+  for at, digit in "121122112212122222222112122112".bytes {
+    pick(tab, if digit == '1' { 1 } else { 2 })
+    tab.click("Judge")
+    if tab.has_text(css(".feedback"), "Contradicts") {
+      contradicting.push(at + 1)
+      expect_contradiction_stays(tab)
+    }
+  }
+
+  expect contradicting == [8, 12, 18, 20, 21, 22, 24, 28, 29, 30]
+  tab.click("Halfway")
+  expect tab.is_visible("Your halfway is stage 13.0 of 20")
+  expect tab.texts(css("#evidence"))
+    == ["From 30 answers, with 10 contradictions. The uncertainty is ±19.0% of the whole change."]
+}
+
 // What Halfway, Answers and Friend say, and the player's link.
 fn other_screens(tab: BrowserTab) -> List<Text> {
   var seen = List<Text>()
