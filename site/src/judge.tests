@@ -6,7 +6,9 @@ import ./browsing {
   add_player, aki_and_bo, all_saved, answer_as_tail_watcher, answer_with, answers_of, open_with,
   pick, play_as_tail_watcher, rename, saved_in, say_yes, shown_question, switch_to,
 }
+import ./fit { Fit }
 import ./helpers { over }
+import ./questions { next_question }
 
 with test_tabs
 
@@ -127,6 +129,46 @@ test "a guesser who presses U after each contradiction keeps them all" {
   expect tab.is_visible("Your halfway is stage 13.0 of 20")
   expect tab.texts(css("#evidence"))
     == ["From 30 answers, with 10 contradictions. The uncertainty is ±19.0% of the whole change."]
+}
+
+// What a tab may have slept through by the time that it answers, or be unable to do.
+type Mishap = nothing | missed_opposite | missed_erasure | storage_full
+
+// An answer is judged among all the saved ones, which may not be those that the tab was showing.
+test "whatever came before, U takes back an answer that fits, and no kind of contradiction" {
+  set_time_limit(120s)
+  kind = each("Fits", "answer ", "a chain", "taken together", "the ruler so far")
+  entries = guessers_round().entries
+  at = entries.find_last_where(it => wording.verdict(it.verdict).contains(kind))
+    else panic("the guesser never got that verdict")
+  answer = entries[at].answer
+  var earlier = entries[..at].map(it => it.answer)
+  tab = open_with(earlier)
+
+  mishap = each(Mishap.all)
+  if mishap == :missed_opposite { earlier.push(answer.reversed()) }
+  if mishap == :missed_erasure { earlier.clear() }
+  tab.store(:local, "answers", "\{\"answers\":{json.encode(earlier)}}", is_heard: false)
+  tab.set_storage_full(mishap == :storage_full)
+  answer_with(tab, (answer.more.from, answer.more.to))
+
+  fits = Fit.of(earlier).verdict_on(answer) == :fits
+  tab.click("Judge")
+  expect tab.is_enabled("Take back") == fits
+  tab.press("u")
+  left = if fits { earlier } else { earlier + [answer] }
+  expect tab.has_text(css(".progress"), "Question {left.size + 1}")
+  expect saved_in(tab).answers == if mishap == :storage_full { earlier } else { left }
+}
+
+// This guesser meets all four kinds of contradiction.
+fn guessers_round() -> Fit {
+  var rng = random.new(5), fit = Fit()
+  for _ in 0..30 {
+    fit.record(next_question(fit).answer(if rng.below(2) == 0 { :first } else { :second }))
+  }
+
+  fit
 }
 
 // What Halfway, Answers and Friend say, and the player's link.

@@ -8,6 +8,7 @@ import page
 import storage
 import ./answers { Answer }
 import ./cards { Card, KeptRuler }
+import ./fit { Fit, answers_in }
 import ./offer { Offer }
 import ./pacing { Pacing }
 import ./roster { Refusal, Roster, answers_key, first_id, ids_among, keys_of, old_copies }
@@ -84,6 +85,12 @@ pub fn add_answer(id: Str, answer: Answer) {
       and last save_answers(_, given) returned _
       and given.answers == kept.answers + [answer]
       and given.damaged == kept.damaged
+  }
+
+  // It's only offered back if it fits, when judged against just the answers that it was added to.
+  claim before Offer.open(_, _, kept) {
+    last Fit.verdict_on(judged, answer) returned :fits
+      and answers_in(judged.entries) == kept.answers
   }
 
   if not catch_up_on(id) { return }
