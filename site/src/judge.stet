@@ -69,6 +69,7 @@ view PairButton(pair: Pair, number: Int, keys: shortcuts.Keys, on.pick) {
 view TakeBack(on.take_back) {
   live obstacle: Text? = match people.offer?.standing {
     some(:open(_)) => none
+    some(:contradiction) => "A contradiction can't be taken back."
     some(:used) => "Only one answer can be taken back."
     some(:overtaken) => "Another tab changed your answers."
     none if player.answer_count == 0 => "There's no answer to take back."

@@ -65,12 +65,12 @@ test "U takes back one answer, even in the half second after it" {
   expect is_at(tab, 2, "±32.2%") and saved_in(tab).answers == [over((0, 10), (10, 20))]
 }
 
-test "a contradiction can be taken back, and every screen and the link are as they were" {
+test "once an answer is taken back, every screen and the link are as they were" {
   tab = open_tab("/")
   for number in [1, 1, 2, 2, 2, 2, 1] { pick(tab, number) }
   before = other_screens(tab)
-  pick(tab, 2)
-  expect tab.has_text(css(".feedback"), "Contradicts") and other_screens(tab) != before
+  pick(tab, 1)
+  expect other_screens(tab) != before
   tab.click("Take back")
   expect is_at(tab, 8, "±17.1%") and other_screens(tab) == before
 }
@@ -263,11 +263,11 @@ test "a tab that hears of a change only once it's been undone takes nothing back
 
 test "a tab that slept through another's answer, and then answered, takes back only its own" {
   tab = open_tab("/")
-  missed: List<Answer> = [over((0, 10), (10, 20))]
+  missed: List<Answer> = [over((0, 10), (10, 20)), over((0, 6), (9, 20))]
   tab.store(:local, "answers", "\{\"answers\":{json.encode(missed)}}", is_heard: false)
-  answer_with(tab, (10, 20))
+  answer_with(tab, (0, 10))
   tab.click("Take back")
-  expect saved_in(tab).answers == missed and is_at(tab, 2, "±32.2%")
+  expect saved_in(tab).answers == missed and is_at(tab, 3, "±28.0%")
 }
 
 test "taking back doesn't bring back a player who was removed" {
@@ -363,8 +363,10 @@ test "whatever two tabs do, each player has just the answers that weren't taken 
       :answer => {
         (first, second) = shown_question(tab)
         number = 1 + rng.below(2)
-        given[turn].push(if number == 1 { over(first, second) } else { over(second, first) })
-        offers[side] = (first, second)
+        answer = if number == 1 { over(first, second) } else { over(second, first) }
+        fits = Fit.of(before).verdict_on(answer) == :fits
+        given[turn].push(answer)
+        offers[side] = if fits { (first, second) } else { none }
         pick(tab, number)
       }
       :take_back => {
@@ -421,13 +423,13 @@ test "the pairs stay put whatever can be taken back, and the keys work after a c
   tab.resize(each(320, 390, 700, 1280), 700)
   for number in [1, 1, 2, 2, 2, 2, 1] { pick(tab, number) }
   before = layout(tab)
-
-  // This answer gets the longest verdict that there is.
-  pick(tab, 2)
-  expect tab.has_text(css(".feedback"), "taken together") and layout(tab) == before
+  pick(tab, 1)
   tab.click("Take back")
   expect layout(tab) == before
-  tab.press("1")
+
+  // This answer gets the longest verdict that there is.
+  tab.press("2")
+  expect tab.has_text(css(".feedback"), "taken together") and tab.is_disabled("Take back")
   expect tab.is_visible("Question 9 of 30") and layout(tab) == before
   tab.reload()
   expect layout(tab) == before and not tab.overflows_horizontally(css("html"))

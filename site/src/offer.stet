@@ -2,7 +2,8 @@
 import ./saved { Saved }
 
 // `earlier` is all that the player had before that answer, so taking it back can't reach further.
-pub type Standing = open(earlier: Saved) | used | overtaken
+// A contradiction is never offered back.
+pub type Standing = open(earlier: Saved) | contradiction | used | overtaken
 
 // `stored` is what storage held of this player's answers once this tab had last changed them.
 pub data Offer { id: Text, stored: Text?, standing: Standing }

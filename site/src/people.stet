@@ -76,7 +76,8 @@ pub fn answers_text(id: Str) -> Text? {
   if @unsaved.get(id) is some(it) { it.text } else { try @stored.get(id) }
 }
 
-pub fn add_answer(id: Str, answer: Answer) {
+// `shown` is the fit that this tab was showing, which saves working it out again.
+pub fn add_answer(id: Str, answer: Answer, shown: Fit) {
   claim before Storage.set(_, key, _) { key == answers_key(id) and Saved.add called }
 
   // What's offered back is this player's, and is all that was just saved but for this one answer.
@@ -99,7 +100,15 @@ pub fn add_answer(id: Str, answer: Answer) {
   var answers = copy earlier
   answers.add(answer)
   save_answers(id, answers)
-  @offer = Offer.open(id, @stored[id], earlier)
+
+  // A tab that was asleep has shown a fit of other answers.
+  is_current = shown.entries.map(entry => entry.answer) == earlier.answers
+  fit = if is_current { shown } else { Fit.of(earlier.answers) }
+  @offer = if fit.verdict_on(answer) == :fits {
+    Offer.open(id, @stored[id], earlier)
+  } else {
+    Offer { id, stored: @stored[id], standing: :contradiction }
+  }
 }
 
 // Gives false if there was nothing to take back.

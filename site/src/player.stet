@@ -47,4 +47,4 @@ pub fn give_turn(id: Str) {
 
 pub fn give_turn_to_earliest() { give_turn(earliest_id()) }
 
-pub fn choose(choice: Choice) { people.add_answer(@id, @question.answer(choice)) }
+pub fn choose(choice: Choice) { people.add_answer(@id, @question.answer(choice), @fitted) }
