@@ -13,6 +13,13 @@ pub fn open_with(answers: List<Answer>, browser: Str = "tab") -> BrowserTab {
   tab
 }
 
+// Only a real browser puts a page to sleep for Back to wake, and asking for a size calls for one.
+pub fn open_in_chromium() -> BrowserTab {
+  tab = open_tab("/")
+  _ = tab.bounding_box(css("main"))
+  tab
+}
+
 // 20 players who have an answer each, and 4 kept friends, all with the widest names there can be.
 pub fn open_crowded() -> BrowserTab {
   tab = open_with([over((0, 10), (10, 20))])
