@@ -1,3 +1,4 @@
+import random
 import test_tabs { BrowserTab, css }
 import ./browsing { add_player, answers_of, open_in_chromium, pick, saved_in, switch_to, turn_in }
 import ./helpers { cy }
@@ -41,4 +42,49 @@ test "Back finds the offer ended just if the turn has changed, even if it then c
   expect is_at(tab, "Player 1", 2) and tab.is_disabled("Take back") == has_changed
   tab.press("u")
   expect saved_in(tab).answers.size == if has_changed { 1 } else { 0 }
+}
+
+type Step = answer | switch | open_link | back | forward | reload
+
+test "wherever a tab goes in its history, the turn and each answer are the last chosen player's" {
+  set_time_limit(120s)
+  var rng = random.new(each(1..=3))
+  var steps = (Step.all + List.filled(1, Step.back)).flat_map(step => List.filled(4, step))
+  rng.shuffle(edit steps)
+
+  // The model is the tab's place in its history, its turn, and how many answers each player has.
+  names: List<Text> = ["Player 1", "Bo"]
+  var place = 1, last_place = 1, turn = 1, given = [1, 0], has_answered_this_turn = false
+  tab = answer_and_open_link()
+  add_player(tab, "Bo")
+  for count, step in steps {
+    match step {
+      :answer => {
+        pick(tab, 1)
+        given[turn] += 1
+        has_answered_this_turn = true
+      }
+      :switch => {
+        (turn, has_answered_this_turn) = (1 - turn, false)
+        switch_to(tab, names[turn])
+      }
+      :open_link => {
+        tab.visit(link_to(cy(), "No. {count}", "/"))
+        (place, last_place) = (place + 1, place + 1)
+      }
+      :back if place > 0 => {
+        tab.back()
+        place -= 1
+      }
+      :forward if place < last_place => {
+        tab.forward()
+        place += 1
+      }
+      else => tab.reload()
+    }
+
+    expect is_at(tab, names[turn], given[turn] + 1)
+    expect names.map(name => answers_of(tab, name).size) == given
+    if not has_answered_this_turn { expect tab.is_disabled("Take back") }
+  }
 }
