@@ -130,6 +130,11 @@ view StorageWarnings() {
       "They'll be lost if you close or reload this tab."
     </p>
   }
+  if player.is_turn_unsaved {
+    <p class="alert warning" role="alert">
+      "This change of turn couldn't be saved. Check whose turn it is after Back, Forward or a reload."
+    </p>
+  }
   if player.has_damage {
     <p class="alert warning">
       "Some of what was saved here couldn't be read. That's set aside until you start over, "

@@ -1,4 +1,6 @@
 // Whose turn it is in this tab, and what follows from their answers.
+import browser
+import page
 import ./fit { Fit }
 import ./people
 import ./questions { Choice, next_question }
@@ -6,13 +8,20 @@ import ./saved
 
 pub const answers_in_round = 30
 
-pub var id = Storage.get(:session, "turn") else earliest_id()
+const unknown_name = "This tab's player"
+
+// What this page last read or wrote of the turn, which it shares with the tab's other pages. It's
+// the player's id and a token, which shows that the turn has changed even if it has come back.
+var saved_turn = Storage.get(:session, "turn")
+
+pub var id = @saved_turn.map(turn => id_in(turn)) else earliest_id()
+pub var is_turn_unsaved = false
 
 // This is none once another tab has removed the player.
 pub live person = people.all.players().first_where(it => it.id == @id)
 
 // The name outlasts a removal, so that the page can say who has gone.
-pub var name = "This tab's player"
+pub var name: Text = unknown_name
 
 live answers_text = people.answers_text(@id)
 live own = saved.read_or_new(@answers_text)
@@ -28,11 +37,31 @@ task follow_name {
   if @person is some(person) { @name = person.name() }
 }
 
-// If this can't be saved, the turn just won't outlast a reload.
-pub task save_turn {
-  restart on @id
+// Back and Forward can wake a page as it was left, without loading it again.
+task follow_turn {
+  if @saved_turn is none { _ = save_turn() }
+  window.on_pageshow(_ => catch_up_on_turn())
+}
 
-  _ = Storage.set(:session, "turn", @id)
+fn id_in(turn: Str) -> Text { turn.cut_last(' ').0 }
+
+pub fn save_turn() -> Bool {
+  turn = "{@id} {page.uuid()}"
+  if not Storage.set(:session, "turn", turn) { return false }
+  @saved_turn = turn
+  true
+}
+
+fn catch_up_on_turn() {
+  turn = Storage.get(:session, "turn") else return
+  if turn == @saved_turn { return }
+
+  people.catch_up()
+  people.withdraw_offer()
+  @id = id_in(turn)
+  @name = @person?.name() else unknown_name
+  @saved_turn = turn
+  @is_turn_unsaved = false
 }
 
 fn earliest_id() -> Text {
@@ -41,8 +70,11 @@ fn earliest_id() -> Text {
 
 pub fn give_turn(id: Str) {
   people.catch_up()
-  if id != @id { people.withdraw_offer() }
+  if id == @id { return }
+
+  people.withdraw_offer()
   @id = id
+  @is_turn_unsaved = not save_turn()
 }
 
 pub fn give_turn_to_earliest() { give_turn(earliest_id()) }

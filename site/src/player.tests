@@ -1,6 +1,9 @@
 import random
-import test_tabs { BrowserTab, css }
-import ./browsing { add_player, answers_of, open_in_chromium, pick, saved_in, switch_to, turn_in }
+import test_tabs { BrowserTab, css, open_tab, role }
+import ./browsing {
+  add_player, answers_of, ask_to_remove, open_in_chromium, pick, saved_in, say_yes, switch_to,
+  turn_in,
+}
 import ./helpers { cy }
 import ./sharing { link_to }
 
@@ -42,6 +45,42 @@ test "Back finds the offer ended just if the turn has changed, even if it then c
   expect is_at(tab, "Player 1", 2) and tab.is_disabled("Take back") == has_changed
   tab.press("u")
   expect saved_in(tab).answers.size == if has_changed { 1 } else { 0 }
+}
+
+test "Back doesn't pass on the turn of a player who was removed, or say that another has gone" {
+  set_time_limit(120s)
+  tab = answer_and_open_link()
+  add_player(tab, "Bo")
+  other = open_tab("/")
+  ask_to_remove(other, "Bo")
+  say_yes(other)
+  tab.back()
+  tab.press("1")
+  expect tab.is_visible("This tab's player was removed in another tab")
+  expect saved_in(tab).answers.size == 1
+}
+
+test "a turn that an earlier version saved, as just an id, is still that player's" {
+  tab = open_tab("/")
+  tab.store(:local, "player/1", `{"name":"Aki"}`)
+  tab.store(:local, "player/2/x", `{"name":"Bo"}`)
+  tab.store(:session, "turn", "player/2/x", is_heard: false)
+  tab.reload()
+  expect turn_in(tab) == "Bo"
+}
+
+test "a change of turn that can't be saved is warned of, and Back to its page doesn't undo it" {
+  set_time_limit(120s)
+  tab = open_in_chromium()
+  add_player(tab, "Bo")
+  tab.set_storage_full(true)
+  switch_to(tab, "Player 1")
+  tab.visit(link_to(cy(), "Di", "/"))
+  tab.back()
+  expect turn_in(tab) == "Player 1" and tab.has_text(role(:alert), "turn couldn't be saved")
+  tab.set_storage_full(false)
+  switch_to(tab, "Bo")
+  expect tab.count(role(:alert)) == 0
 }
 
 type Step = answer | switch | open_link | back | forward | reload
