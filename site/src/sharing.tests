@@ -24,7 +24,7 @@ test "a link keeps the page's folder, and drops a friend's ruler that was in the
 }
 
 test "a blank name is filled in, and a long one is cut" {
-  expect read_link(link_from("  "))?.name == "Your friend"
+  expect read_link(link_from(each("  ", "\u{200b}")))?.name == "Your friend"
   expect read_link(link_from("狸".repeat(99)))?.name == "狸".repeat(30)
 }
 

@@ -1,3 +1,4 @@
+import json
 import random
 import test_tabs { css, open_tab, role, wait }
 import ./answers { Answer }
@@ -5,6 +6,7 @@ import ./browsing {
   add_player, aki_and_bo, all_saved, answer_with, answers_of, ask_to_remove, say_yes, open_with,
   pick, rename, shown_pair, switch_to, turn_in,
 }
+import ./cards { Card }
 import ./helpers { over }
 
 with test_tabs
@@ -46,6 +48,43 @@ test "a name that's refused says why, and adds nobody" {
   keys = tab.stored_keys(:local)
   add_player(tab, typed)
   expect tab.texts(role(:alert)) == [reason] and tab.stored_keys(:local) == keys
+}
+
+test "a name that differs only in spaces or invisible characters is refused" {
+  taken = "There's already a player called Bo Li."
+  (typed, reason) = each(
+    ("Bo  Li", taken),
+    ("Bo\u{a0}Li", taken),
+    ("Bo Li\u{200b}", taken),
+    ("\u{200b}", "A name needs at least one character, besides spaces."),
+  )
+
+  tab = open_tab("/")
+  rename(tab, "Bo Li")
+  add_player(tab, typed)
+  expect tab.texts(role(:alert)) == [reason] and tab.stored_keys(:local) == ["player/1"]
+}
+
+test "a name that's accepted is saved with its own spaces and joiners" {
+  typed = each("BoLi", "👩\u{200d}🍳", "Cy  \u{a0}Wu")
+  tab = open_tab("/")
+  rename(tab, "Bo Li")
+  add_player(tab, typed)
+  expect tab.count(role(:alert)) == 0 and answers_of(tab, typed).is_empty()
+}
+
+test "a player who was saved with a blank name or a lookalike keeps their answers, as Player 2" {
+  tab = open_with([over((0, 10), (10, 20))])
+  rename(tab, "Bo Li")
+  theirs: List<Answer> = [over((10, 20), (0, 10)), over((9, 20), (0, 6))]
+  tab.store(:local, "player/2/x", json.encode(Card { name: each("Bo  Li", "\u{200b}") }))
+  tab.store(:local, "answers/player/2/x", "\{\"answers\":{json.encode(theirs)}}")
+  saved = all_saved(tab)
+  tab.reload()
+  expect turn_in(tab) == "Bo Li" and tab.is_visible("Question 2 of 30")
+  switch_to(tab, "Player 2")
+  expect tab.is_visible("Question 3 of 30") and tab.count(css(".alert")) == 0
+  expect all_saved(tab) == saved
 }
 
 test "renaming keeps the answers, and may change just the case" {
