@@ -1,4 +1,5 @@
 import json
+import ./sharing { link_to, read_link }
 
 fn card(name: Str) -> Text? { json.encode(Card { name }) }
 
@@ -43,6 +44,68 @@ test "a name is trimmed, has 1 to 30 characters, and differs from the others by 
   expect roster.name_for(none, " bo ") fails Refusal.taken("Bo", :player)
   expect roster.name_for("player/2/x", "e\u{301}MILE") fails Refusal.taken("Émile", :player)
   expect roster.name_for("player/2/x", "BO") == "BO"
+}
+
+// Each piece of a name, and what a reader sees of it, ignoring case.
+table Piece          | text: Str   | seen: Str {
+  letter             | "B"         | "b"
+  lookalike          | "\u{412}"   | "\u{432}"
+  space              | " "         | " "
+  tab                | "\t"        | " "
+  no_break_space     | "\u{a0}"    | " "
+  thin_space         | "\u{2009}"  | " "
+  wide_space         | "\u{3000}"  | " "
+  braille_space      | "\u{2800}"  | " "
+  control            | "\u{1}"     | ""
+  soft_hyphen        | "\u{ad}"    | ""
+  zero_width_space   | "\u{200b}"  | ""
+  joiner             | "\u{200d}"  | ""
+  direction_mark     | "\u{200e}"  | ""
+  hangul_filler      | "\u{3164}"  | ""
+  variation_selector | "\u{fe0f}"  | ""
+  byte_order_mark    | "\u{feff}"  | ""
+  annotation_mark    | "\u{fff9}"  | ""
+  tag                | "\u{e0067}" | ""
+}
+
+type Pieces = List<Piece> where it.size <= 12
+
+fn written(pieces: [Piece]) -> Text { unicode.trim(pieces.map(it => it.text).join("")) }
+
+fn seen(pieces: [Piece]) -> Text { pieces.map(it => it.seen).join("").words().list().join(" ") }
+
+test "a name is taken just when it looks like someone's" (one: Pieces, other: Pieces) {
+  (first, second) = ([Piece.letter][..] + one + [:letter], [Piece.letter][..] + other + [:letter])
+  roster = players([written(first)])
+  expect roster.name_for(none, seen(first)) fails Refusal.taken(written(first), :player)
+  if seen(first) == seen(second) {
+    expect roster.name_for(none, written(second)) fails Refusal.taken(written(first), :player)
+  } else {
+    expect roster.name_for(none, written(second)) == written(second)
+  }
+}
+
+test "a name that's typed or sent is blank just when nothing of it shows" (pieces: Pieces) {
+  name = written(pieces)
+  sender = read_link(link_to(Pacing.original(), name, "/"))?.name
+  if seen(pieces).is_empty() {
+    expect players([]).name_for(none, name) fails Refusal.blank
+    expect sender == "Your friend"
+  } else {
+    expect players([]).name_for(none, name) == name and sender == name
+  }
+}
+
+test "whatever names were saved, only those that can't be told apart give way" (
+  saved: List<Pieces>,
+) {
+  names = names_in(
+    Roster.of(List.filled_by(saved.size, i => ("friend/{i + 1}/x", card(written(saved[i])))))
+  )
+  for i, pieces in saved {
+    is_clear = not seen(pieces).is_empty() and not saved[..i].any(it => seen(it) == seen(pieces))
+    expect names[i] == if is_clear { written(pieces) } else { "Friend {i + 1}" }
+  }
 }
 
 test "a 25th person is refused, but one of the 24 can have a new name" {
