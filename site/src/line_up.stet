@@ -1,7 +1,7 @@
 // Who is in the line-up, in what order, and what they're called in a comparison.
 import extra/text_order
+import ./names { is_same_name }
 import ./pacing { Pacing }
-import ./roster { is_same_name }
 
 // No person has this id, which is for the ruler in the address.
 pub const address_id = "address"

@@ -4,6 +4,7 @@
 // leaves no copy among the others, and an answer is saved without reading anyone else's.
 import unicode
 import ./cards { Card }
+import ./names { is_blank_name, is_same_name }
 import ./pacing { Pacing }
 import ./sharing { longest_name }
 
@@ -72,10 +73,6 @@ pub fn Person.is_damaged(self) -> Bool {
   not @card.damaged.is_empty() or (@role == :friend and @kept_pacing() is none)
 }
 
-pub fn is_same_name(one: Str, other: Str) -> Bool {
-  unicode.name_key(one) == unicode.name_key(other)
-}
-
 pub type Refusal =
   | blank
   | too_long
@@ -87,14 +84,15 @@ pub type Refusal =
 
 // The people are in the order that they came.
 pub type Roster { pub readonly people: List<Person> }
+  claim every person in @people { not is_blank_name(person.name()) }
   claim every later in 0..@people.size {
     every earlier in 0..later {
       not is_same_name(@people[earlier].name(), @people[later].name())
     }
   }
 
-// Takes each id with the text of its card. Someone who has no name, or an earlier person's, gets
-// one like "Player 1".
+// Takes each id with the text of its card. Someone whose name is blank, or an earlier person's,
+// gets one like "Player 1".
 pub fn Roster.of(texts: [(Text, Text?)]) -> Roster {
   found = texts.map(((id, text)) => Person {
     id,
@@ -105,7 +103,7 @@ pub fn Roster.of(texts: [(Text, Text?)]) -> Roster {
   var people = List<Person>()
   for person in found {
     var named = copy person, number = Int(number_of(person.id))
-    while named.name().is_empty() or has_name(people, named.name()) {
+    while is_blank_name(named.name()) or has_name(people, named.name()) {
       stand_in = "{person.role.label} {number}"
       if not has_name(found, stand_in) { named.card.name = stand_in }
       number += 1
@@ -139,12 +137,13 @@ pub fn Roster.name_for(self, id: Str?, typed: Str) -> Text fails Refusal {
   spec trimmed = unicode.trim(typed)
   claim succeeds
     == (1 <= trimmed.char_count() <= 30
+      and not is_blank_name(trimmed)
       and (id is not none or @people.size < 24)
       and every other in @people { other.id == id or not is_same_name(other.name(), trimmed) })
   claim if succeeds { result == trimmed }
 
   name = unicode.trim(typed)
-  if name.char_count() == 0 { fail Refusal.blank }
+  if is_blank_name(name) { fail Refusal.blank }
   if name.char_count() > longest_name { fail Refusal.too_long }
   if @people.first_where(it => it.id != id and is_same_name(it.name(), name)) is some(other) {
     fail Refusal.taken(other.name(), other.role)

@@ -3,6 +3,7 @@ import unicode
 import url
 import ./differences
 import ./fit { Fit }
+import ./names { is_blank_name }
 import ./pacing { Pacing }
 import ./ruler { Ruler, are_marks, full_length }
 import ./stages { last_stage }
@@ -119,5 +120,5 @@ fn tidy_name(name: Str) -> Text {
     tidy.push_char(char)
   }
 
-  if tidy.is_empty() { "Your friend" } else { tidy }
+  if is_blank_name(tidy) { "Your friend" } else { tidy }
 }
