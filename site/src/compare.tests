@@ -71,6 +71,33 @@ test "any two can be compared, and the player whose turn it is is You" {
   expect tab.is_visible("Their halfways can't be told apart yet")
 }
 
+test "someone else who is named You is told apart from the player whose turn it is" {
+  set_time_limit(120s)
+  tab = open_tab("/")
+  rename(tab, "Me")
+  answer_ten_times(tab, prefers_later: true)
+  add_player(tab, "You")
+  answer_ten_times(tab, prefers_later: false)
+  switch_to(tab, "Me")
+  tab.click("Friend")
+  compare(tab, "Me", "You")
+  expect tab.is_visible("You (player) sees the kettle coming first")
+  expect compared(tab) == ["You: stage 17.4", "You (player): stage 2.6"]
+  for labels in [".owner", ".stages figcaption", "[class^=strip-] figcaption"] {
+    expect tab.texts(css(labels)) == ["You", "You (player)"]
+  }
+
+  open_link(tab, Pacing { ..cy(), name: "you" })
+  expect compared(tab) == ["You: stage 17.4", "you (link): stage 10.0"]
+}
+
+fn answer_ten_times(tab: BrowserTab, prefers_later: Bool) {
+  for _ in 0..10 {
+    is_first_later = shown_pair(tab, 1) > shown_pair(tab, 2)
+    pick(tab, if is_first_later == prefers_later { 1 } else { 2 })
+  }
+}
+
 test "pasting a link chooses this player and that link, even if it's already in the address" {
   tab = aki_and_bo()
   open_link(tab, each(cy(), di()))
