@@ -49,6 +49,9 @@ pub fn find(members: [Member], id: Str, sent: Pacing?) -> Member? {
 
 // The player whose turn it is is "You", and nobody else gets their color.
 pub fn as_compared(first: Member, second: Member, turn: Str) -> (Pacing, Pacing) {
+  claim (result.0.name == "You") == (first.id == turn)
+  claim (result.1.name == "You") == (second.id == turn)
+
   var (one, other) = (first.beside(second, turn), second.beside(first, turn))
   if one.tint == other.tint { one.tint = :other_friend }
   (one, other)

@@ -41,3 +41,49 @@ test "only the player whose turn it is is You, and two who are compared can be t
   expect (left.name, left.tint, right.name, right.tint)
     == ("Aki", :other_friend, "Aki (link)", :friend)
 }
+
+const awkward_names: List<Text> = [
+  "You",
+  "yOU",
+  "Y\u{200b}ou",
+  "You (player)",
+  "you  (kept friend)",
+  "You (link)",
+  "Aki",
+  "Aki (link)",
+]
+
+table Kind | source: Source | tag: Str {
+  player   | :player(1)     | "(player)"
+  kept     | :kept          | "(kept friend)"
+  link     | :address       | "(link)"
+}
+
+test "whatever two people are called, their labels differ, and only the turn's is a plain You" {
+  kinds = [each(Kind.all), each(Kind.all)]
+  turn = each("first", "second", "neither")
+  for first_name in awkward_names {
+    for second_name in awkward_names {
+      pair = [
+        Member { ..member(first_name, kinds[0].source), id: "first" },
+        Member { ..member(second_name, kinds[1].source), id: "second" },
+      ]
+
+      // There's one link at most, and only a link can have someone else's name.
+      links = kinds.count(kind => kind == :link)
+      if links == 2 or (links == 0 and is_same_name(first_name, second_name)) { continue }
+
+      (one, other) = as_compared(pair[0], pair[1], turn)
+      expect not is_same_name(one.name, other.name)
+      for i, label in [one.name, other.name] {
+        name = pair[i].pacing.name
+        if pair[i].id == turn {
+          expect label == "You"
+        } else {
+          expect label == "{name} {kinds[i].tag}"
+            or (label == name and not is_same_name(name, "You"))
+        }
+      }
+    }
+  }
+}
