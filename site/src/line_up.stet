@@ -60,8 +60,21 @@ pub fn as_compared(first: Member, second: Member, turn: Str) -> (Pacing, Pacing)
 fn Member.beside(self, partner: Member, turn: Str) -> Pacing {
   if @id == turn { return Pacing { ..@pacing, name: "You", tint: :you } }
 
-  // Only a link can have the same name as someone else.
-  has_namesake = partner.id != turn and is_same_name(@pacing.name, partner.pacing.name)
-  suffix = if has_namesake and @source == :address { " (link)" } else { "" }
-  Pacing { ..@pacing, name: "{@pacing.name}{suffix}", tint: :friend }
+  is_unclear =
+    is_same_name(@pacing.name, "You") or (partner.id != turn and @could_pass_for(partner))
+  Pacing { ..@pacing, name: if is_unclear { @full_label() } else { @pacing.name }, tint: :friend }
+}
+
+// Only a link can have the same name as someone else, but anyone can be named "You (link)".
+fn Member.could_pass_for(self, other: Member) -> Bool {
+  (@source == :address and is_same_name(@pacing.name, other.pacing.name))
+    or is_same_name(@pacing.name, other.full_label())
+}
+
+fn Member.full_label(self) -> Text {
+  match @source {
+    :player(_) => "{@pacing.name} (player)"
+    :kept => "{@pacing.name} (kept friend)"
+    :address => "{@pacing.name} (link)"
+  }
 }
