@@ -162,6 +162,36 @@ test "a link saves nothing until it's kept, and a kept friend is only replaced a
   expect lined_up(tab) == ["cy"] and tab.texts(css(".range")) == ["Between 7.5 and 11.0"]
 }
 
+// What Friend says of whether the link's ruler is kept.
+fn keeping(tab: BrowserTab) -> List<Text> { tab.texts(css(".keep p")) }
+
+test "a ruler that's kept under another name is said to be, and can be kept again" {
+  (named, nameless) = (Pacing { ..cy(), name: "Di" }, Pacing { ..cy(), name: "" })
+  tab = open_tab("/")
+  open_link(tab, nameless)
+  keep_as(tab, "Cy")
+  for _ in 0..2 {
+    expect keeping(tab) == ["This ruler is already kept as Cy."]
+    expect lined_up(tab) == ["Cy", "Your friend"]
+    tab.reload()
+    tab.click("Friend")
+  }
+
+  open_link(tab, named)
+  expect keeping(tab) == ["This ruler is already kept as Cy."]
+  tab.click("Keep")
+  expect lined_up(tab) == ["Cy", "Di"] and all_saved(tab).size == 2
+  for name in ["Cy", "Di"] {
+    ask_to_remove(tab, name)
+    say_yes(tab)
+  }
+
+  for (sent, sender) in [(named, "Di"), (nameless, "Your friend")] {
+    open_link(tab, sent)
+    expect keeping(tab) == ["The ruler from {sender} is only in this link, until you keep it."]
+  }
+}
+
 test "a friend can't have a player's name or a turn, and a player can't have a friend's name" {
   tab = aki_and_bo()
   before = all_saved(tab)
