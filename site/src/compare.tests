@@ -4,7 +4,9 @@ import ./browsing {
   add_player, all_saved, answer_with, answers_of, ask_to_remove, say_yes, shown_pair, open_with,
   pick, rename, switch_to, tick_in,
 }
+import ./cards { Card, KeptRuler }
 import ./helpers { cy, di, over }
+import ./ruler { Ruler }
 import ./sharing { link_to }
 
 with test_tabs
@@ -190,6 +192,41 @@ test "a ruler that's kept under another name is said to be, and can be kept agai
     open_link(tab, sent)
     expect keeping(tab) == ["The ruler from {sender} is only in this link, until you keep it."]
   }
+}
+
+// How a kept friend's ruler stands to the link's.
+type Likeness = absent | same | other_mark | other_margin
+
+test "whoever is kept, Friend names just those who have the link's ruler, or says that none does" {
+  set_time_limit(120s)
+  tab = open_tab("/")
+  open_link(tab, di())
+  var with_ruler = List<Text>()
+  for number, name in ["Al", "Di", "Zoe"] {
+    var kept = di()
+    match each(Likeness.all) {
+      :absent => continue
+      :same => with_ruler.push(name)
+      :other_mark =>
+        kept.ruler = Ruler(kept.ruler.marks.map(it => if it == 950 { 951 } else { it }))
+      :other_margin => kept.margins[19] += 1
+    }
+
+    tab.store(:local, "friend/{number + 2}/x", json.encode(Card {
+      name,
+      ruler: KeptRuler.of(kept),
+    }))
+  }
+
+  expect keeping(tab) == match with_ruler {
+    [] => ["The ruler from Di is only in this link, until you keep it."]
+    ["Di"] => []
+    else => ["This ruler is already kept as {wording.series(with_ruler)}."]
+  }
+
+  // Only keeping it under its own name takes the link out of the line-up.
+  expect tab.is_visible("Keep") == not with_ruler.has("Di")
+  expect tab.texts(css(".badge")).has("from the link") == not with_ruler.has("Di")
 }
 
 test "a friend can't have a player's name or a turn, and a player can't have a friend's name" {
