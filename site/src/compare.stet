@@ -28,6 +28,10 @@ var chosen: (Text, Text)? = none
 live friend = sharing.read_link(router.url)
 live yours = Pacing.yours(player.fitted)
 live members = line_up.of(everyone.members, @friend)
+
+live kept_as =
+  @members.filter(it => @friend is some(sent) and it.keeps(sent)).map(it => it.pacing.name)
+
 live ids: (Text, Text) = @chosen else (player.id, line_up.address_id)
 live first = line_up.find(@members, @ids.0, @friend)
 live second = line_up.find(@members.filter(it => it.id != @first?.id), @ids.1, @friend)
@@ -82,6 +86,8 @@ pub view Compare(on.judge) {
   <LineUp/>
   if @members.first_where(it => it.source == :address) is some(member) {
     <KeepRuler key={router.url} sent={member.pacing}/>
+  } else if @kept_as.size > 1 {
+    <div class="plate keep"><AlreadyKept/></div>
   }
   if @first is some(first) and @second is some(second) {
     (one, other) = line_up.as_compared(first, second, player.id)
@@ -133,7 +139,11 @@ view KeepRuler(sent: Pacing) {
   }
 
   <form class="plate keep" on.submit={keep(@name_to_keep)}>
-    <p>"The ruler from {sent.name} is only in this link, until you keep it."</p>
+    if @kept_as.is_empty() {
+      <p>"The ruler from {sent.name} is only in this link, until you keep it."</p>
+    } else {
+      <AlreadyKept/>
+    }
     <label>
       "Keep it as"
       <input autocomplete="off" value={edit @name_to_keep} on.input={@refusal = none}/>
@@ -141,6 +151,10 @@ view KeepRuler(sent: Pacing) {
     <button>"Keep"</button>
     if @refusal is some(refusal) { <p class="danger" role="alert">{refusal}</p> }
   </form>
+}
+
+view AlreadyKept() {
+  <p>"This ruler is already kept as {wording.series(@kept_as)}."</p>
 }
 
 view LineUp() {

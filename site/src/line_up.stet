@@ -10,11 +10,13 @@ pub type Source = player(answer_count: Size) | kept | address
 
 pub data Member { key id: Text, source: Source, pacing: Pacing }
 
+pub fn Member.keeps(self, sent: Pacing) -> Bool {
+  @source == :kept and @pacing.ruler == sent.ruler and @pacing.margins == sent.margins
+}
+
+// Two friends' rulers can be the same, so it takes the name too.
 pub fn Member.is_copy_of(self, sent: Pacing) -> Bool {
-  @source == :kept
-    and is_same_name(@pacing.name, sent.name)
-    and @pacing.ruler == sent.ruler
-    and @pacing.margins == sent.margins
+  @keeps(sent) and is_same_name(@pacing.name, sent.name)
 }
 
 // `sent` is the ruler in the address.
