@@ -109,6 +109,24 @@ test "pasting a link chooses this player and that link, even if it's already in 
   expect compared(tab) == ["You: stage 12.8", "Cy: stage 10.0"]
 }
 
+fn paste(tab: BrowserTab, text: Str) {
+  tab.paste("Their link", text)
+  tab.click("Compare")
+}
+
+test "a link that's pasted after some words keeps its name, and is refused if it's cut short" {
+  words = each("How about mine? ", "Mine: ", "#1 ruler, or is it?? ")
+  link = link_to(cy(), "Di", "https://example.com/")
+  tab = open_tab("/")
+  tab.click("Friend")
+  paste(tab, words + link)
+  expect lined_up(tab) == ["Di"] and tab.texts(css(".line-up .stage")) == ["Stage 10.0"]
+  expect tab.address() == link_to(cy(), "Di", "/")
+
+  paste(tab, words + link[..link.size - "-0".size])
+  expect tab.texts(role(:alert)) == ["That isn't a whole link to a ruler."]
+}
+
 test "a player is a rough sketch until their 30th answer" {
   count = each(29, 30)
   tab = open_with(List.filled(count, over((0, 10), (10, 20))))
