@@ -290,7 +290,7 @@ view ReceiveRuler() {
   }
 
   fn read_pasted() {
-    if sharing.read_link(@pasted) is some(sent) {
+    if sharing.read_pasted(@pasted) is some(sent) {
       receive(sent)
       @pasted = ""
     } else {

@@ -25,6 +25,8 @@ pub fn read_link(link: Str) -> Pacing? {
   read_pacing(name, try url.find_param(query, "marks"), try url.find_param(query, "margins"))
 }
 
+pub fn read_pasted(text: Str) -> Pacing? { read_link(text) }
+
 pub fn read_pacing(name: Str, marks_text: Str, margins_text: Str) -> Pacing? {
   // A ruler is accepted exactly when it's whole, and it's never mended.
   claim (result is not none)

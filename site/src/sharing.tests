@@ -37,3 +37,50 @@ test "a damaged link is refused" {
   expect read_link(link.replace("-1000", "-999")) is none
   expect read_link(link.replace("margins=0-0", "margins=0-1001")) is none
 }
+
+// What may come before a link in a message, with or without a space between.
+type Word = any_text(Text) | space | question | hash | ampersand | name | marks | other_link
+
+fn written(words: [Word]) -> Text {
+  texts: List<Text> = words.map(word => match word {
+    :any_text(text) => text
+    :space => " "
+    :question => "?"
+    :hash => "#"
+    :ampersand => "&"
+    :name => "name=Bo"
+    :marks => "marks={write_levels(Pacing.tinker().ruler.marks)}"
+    :other_link => link_to(Pacing.tinker(), "Bo", "https://example.com/")
+  })
+
+  texts.join("")
+}
+
+test "whatever comes before a link, it gives its sender's name and ruler" (
+  words: List<Word>,
+  name: Text,
+) {
+  link = link_to(Pacing.original(), name, each("https://example.com/", ""))
+  sent = Pacing { ..Pacing.original(), name: tidy_name(name), tint: :friend }
+  expect read_pasted(written(words) + link) == sent
+}
+
+test "words don't mend a link, or lend it a name" (words: List<Word>) {
+  link = link_from("")
+  expect read_pasted(written(words) + link.replace("name=&", ""))?.name == "Your friend"
+  expect read_pasted(written(words) + link[..link.size - "-0".size]) is none
+}
+
+test "a link that an app has changed on its way still reads as it does in the address" {
+  link = link_from("Di")
+  changed = each(
+    link.replace("?", "?utm_source=chat&"),
+    link.replace("Di", "Di Who? Me?"),
+    "{link.replace("name=Di&", "")}&name=Di",
+    "{link}&from=/chat?id=7",
+    "{link}#top?id=7",
+  )
+
+  expect read_link(changed)?.name.starts_with("Di") == true
+  expect read_pasted(each("", "Is it ?name=Bo& or mine? ") + changed) == read_link(changed)
+}
