@@ -10,6 +10,9 @@ import ./stages { last_stage }
 
 pub const longest_name = 30
 
+// What the key of a parameter is made of, including one that an app has added to a link.
+const key_bytes = ascii_set_where(c => c is 'a'..='z' | 'A'..='Z' | '0'..='9' | '_' | '-' | '.')
+
 pub fn query_for(pacing: Pacing, name: Str) -> Href {
   "?name={name}&marks={write_levels(pacing.ruler.marks)}&margins={write_levels(pacing.margins)}"
 }
@@ -25,7 +28,21 @@ pub fn read_link(link: Str) -> Pacing? {
   read_pacing(name, try url.find_param(query, "marks"), try url.find_param(query, "margins"))
 }
 
-pub fn read_pasted(text: Str) -> Pacing? { read_link(text) }
+// Reads the last link in a message. The words before it may have a "?" or a "#" of their own, so
+// this works back from its marks, to the nearest "?" that begins a parameter.
+pub fn read_pasted(text: Str) -> Pacing? {
+  marks_at = try text.find_last_bytes("marks=")
+  for at in reverse 0..marks_at {
+    if text[at] == '?' and begins_with_parameter(text[at + 1..]) { return read_link(text[at..]) }
+  }
+
+  none
+}
+
+fn begins_with_parameter(text: [u8]) -> Bool {
+  key_size = text.skip(0, key_bytes)
+  key_size > 0 and text.get(key_size) == '='
+}
 
 pub fn read_pacing(name: Str, marks_text: Str, margins_text: Str) -> Pacing? {
   // A ruler is accepted exactly when it's whole, and it's never mended.
