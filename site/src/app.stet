@@ -6,6 +6,7 @@ import ./compare { Compare, Invitation }
 import ./creature { Creature }
 import ./history { History }
 import ./judge { Judge }
+import ./offer { Offer }
 import ./people
 import ./player
 import ./questions { Choice }
@@ -32,6 +33,9 @@ claim before Storage.set_if_unchanged(_, _, _, _) { false }
 claim before people.start_over(_) { dialog.confirm returned true }
 claim before people.replace_friend(_, _, _) { dialog.confirm returned true }
 claim before people.remove(_) { dialog.confirm returned true }
+
+// Only answering makes an offer to take back, and `add_answer` claims that the answer fits.
+claim never uses Offer.open except [people.add_answer]
 
 // This is the usual limit on a system's double click, and the one that Stet's own controls use.
 const double_click_time = 500ms

@@ -29,6 +29,7 @@ live friend = sharing.read_link(router.url)
 live yours = Pacing.yours(player.fitted)
 live members = line_up.of(everyone.members, @friend)
 
+// The kept friends who have the link's very ruler, whatever their names.
 live kept_as =
   @members.filter(it => @friend is some(sent) and it.keeps(sent)).map(it => it.pacing.name)
 
@@ -87,6 +88,7 @@ pub view Compare(on.judge) {
   if @members.first_where(it => it.source == :address) is some(member) {
     <KeepRuler key={router.url} sent={member.pacing}/>
   } else if @kept_as.size > 1 {
+    // It's kept under its own name, and under another too.
     <div class="plate keep"><AlreadyKept/></div>
   }
   if @first is some(first) and @second is some(second) {

@@ -6,18 +6,27 @@ import ./saved { Saved }
 pub type Standing = open(earlier: Saved) | contradiction | used | overtaken
 
 // `stored` is what storage held of this player's answers once this tab had last changed them.
-pub data Offer { id: Text, stored: Text?, standing: Standing }
+// Other files can't build one, so the claims on calls of `Offer.open` cover every open offer.
+pub type Offer { pub readonly id: Text, stored: Text?, pub readonly standing: Standing }
 
 pub fn Offer.open(id: Str, stored: Str?, earlier: Saved) -> Offer {
   Offer { id, stored, standing: :open(earlier) }
 }
+
+pub fn Offer.closed(id: Str, stored: Str?, standing: Standing) -> Offer {
+  proved require standing is not :open(_)
+
+  Offer { id, stored, standing }
+}
+
+pub fn Offer.overtake(edit self) { @standing = :overtaken }
 
 // Any other text is another tab's work. That ends the offer, even if the old text comes back.
 pub fn Offer.notice(edit self, newest: Str?) {
   claim @standing == if newest == old @stored { old @standing } else { :overtaken }
   claim @id == old @id and @stored == old @stored
 
-  if newest != @stored { @standing = :overtaken }
+  if newest != @stored { @overtake() }
 }
 
 // What this player's answers go back to, unless there's nothing that they can take back.

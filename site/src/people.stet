@@ -34,7 +34,7 @@ pub live with_unsaved_changes = @all.players().filter(player => @unsaved.has(pla
 task hear_of_undone_changes {
   window.on_storage(event => {
     key = changed_key(event)
-    if edit @offer is some(it) and key == answers_key(it.id) { it.standing = :overtaken }
+    if edit @offer is some(it) and key == answers_key(it.id) { it.overtake() }
   })
 }
 
@@ -107,7 +107,7 @@ pub fn add_answer(id: Str, answer: Answer, shown: Fit) {
   @offer = if fit.verdict_on(answer) == :fits {
     Offer.open(id, @stored[id], earlier)
   } else {
-    Offer { id, stored: @stored[id], standing: :contradiction }
+    Offer.closed(id, @stored[id], :contradiction)
   }
 }
 
@@ -121,7 +121,7 @@ pub fn take_back(id: Str) -> Bool {
   earlier = @offer?.earlier_for(id, @stored[id]) else return false
 
   save_answers(id, earlier)
-  @offer = Offer { id, stored: @stored[id], standing: :used }
+  @offer = Offer.closed(id, @stored[id], :used)
   true
 }
 
