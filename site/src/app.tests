@@ -3,7 +3,8 @@ import random
 import test_tabs { css, open_tab, wait }
 import ./answers { Answer }
 import ./browsing {
-  open_crowded, open_with, pick, play_as_tail_watcher, rename, saved_in, shown_pair, tick_in,
+  answer_with, open_crowded, open_with, pick, play_as_tail_watcher, rename, saved_in, shown_answer,
+  shown_pair, shown_question, tick_in, warns_of_unsaved,
 }
 import ./helpers { over }
 import ./pacing { Pacing }
@@ -26,7 +27,7 @@ test "choosing a pair stretches that part of the ruler" {
 test "the stage that's marked in red is one of the four shapes" {
   tab = open_tab("/")
   for turn in 0..8 {
-    (first, second) = (shown_pair(tab, 1), shown_pair(tab, 2))
+    (first, second) = shown_question(tab)
     expect [first.0, first.1, second.0, second.1].any(
       stage => tab.count(css(".asking:nth-of-type({stage + 1})")) == 1
     )
@@ -72,9 +73,9 @@ test "a number key answers as its button does" {
 test "a reload asks the same question" {
   tab = open_tab("/")
   pick(tab, 1)
-  before = (shown_pair(tab, 1), shown_pair(tab, 2))
+  before = shown_question(tab)
   tab.reload()
-  expect tab.is_visible("Question 2 of 30") and (shown_pair(tab, 1), shown_pair(tab, 2)) == before
+  expect tab.is_visible("Question 2 of 30") and shown_question(tab) == before
 }
 
 test "a contradiction is pointed out, and widens the uncertainty" {
@@ -89,7 +90,7 @@ test "an answer that no ruler could agree with is pointed out, and widens the un
   tab = open_tab("/")
   for number in [1, 1, 2, 2, 2, 2, 1] { pick(tab, number) }
   expect tab.texts(css("#uncertainty")) == ["±17.1%"]
-  expect (shown_pair(tab, 2), shown_pair(tab, 1)) == ((10, 20), (3, 6))
+  expect shown_question(tab) == ((3, 6), (10, 20))
   pick(tab, 2)
   expect tab.is_visible(
     "Contradicts earlier answers taken together. It's kept, and the uncertainty has widened."
@@ -194,7 +195,7 @@ test "a friend opens a copied link, answers, and sees both halfways" {
 
   tab = open_tab("/?{link.cut('?').1 else ""}", browser: "friend")
   expect tab.has_text(css(".alert"), "Aki & Bo sent you a ruler.")
-  pick(tab, if shown_pair(tab, 1) == (10, 20) { 1 } else { 2 })
+  answer_with(tab, (10, 20))
   tab.click("Friend")
   expect tab.texts(css("figcaption strong")) == ["You: stage 12.8", "Aki & Bo: stage 7.2"]
   expect tick_in(tab, ".portrait-friend svg") == 7159
@@ -442,7 +443,7 @@ test "a tab that slept through another's answer adds to it, and saves the pair t
   tab = open_with([over((0, 10), (10, 20))])
   missed: List<Answer> = [over((0, 10), (10, 20)), over((9, 12), (0, 2))]
   tab.store(:local, "answers", "\{\"answers\":{json.encode(missed)}}", is_heard: false)
-  shown = over(shown_pair(tab, 1), shown_pair(tab, 2))
+  shown = shown_answer(tab, 1)
   pick(tab, 1)
   expect saved_in(tab).answers == missed + [shown]
 }
@@ -462,7 +463,7 @@ test "whatever two tabs do, what's saved is each answer since the last erasure" 
     match step {
       :choose_first | :choose_second => {
         number = if step == :choose_first { 1 } else { 2 }
-        model.push(over(shown_pair(tab, number), shown_pair(tab, 3 - number)))
+        model.push(shown_answer(tab, number))
         pick(tab, number)
       }
       :reload => tab.reload()
@@ -490,7 +491,7 @@ test "a full browser says that it couldn't save, and catches up once there's roo
   tab = open_with([over((0, 10), (10, 20))])
   tab.set_storage_full(true)
   pick(tab, 1)
-  expect tab.has_text(css("body"), "couldn't be saved")
+  expect warns_of_unsaved(tab)
   expect saved_in(tab).answers == [over((0, 10), (10, 20))]
   tab.set_storage_full(false)
   pick(tab, 1)
@@ -508,7 +509,7 @@ test "a tab that has stopped saving goes on saying so" {
   pick(other, 2)
   pick(tab, 1)
   expect tab.is_visible("Question 4 of 30") and saved_in(tab).answers.size == 2
-  expect tab.has_text(css("body"), "couldn't be saved")
+  expect warns_of_unsaved(tab)
 }
 
 type Mishap = fill_browser | make_room | dismiss_notice
@@ -530,9 +531,7 @@ test "whatever goes wrong, a tab warns of unsaved answers just when it has some"
     before = saved_in(tab)
     pick(tab, 1)
     has_unsaved[number] = saved_in(tab) == before
-    for i, it in tabs {
-      expect it.has_text(css("body"), "couldn't be saved") == has_unsaved[i]
-    }
+    for i, it in tabs { expect warns_of_unsaved(it) == has_unsaved[i] }
   }
 }
 

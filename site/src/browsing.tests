@@ -55,7 +55,7 @@ pub fn answers_of(tab: BrowserTab, name: Str) -> List<Answer> {
 }
 
 // The first tab is on Aki's turn, and the second on Bo's.
-pub fn aki_and_bo() -> (BrowserTab, BrowserTab) {
+pub fn tabs_of_aki_and_bo() -> (BrowserTab, BrowserTab) {
   (aki, bo) = (open_tab("/"), open_tab("/"))
   rename(aki, "Aki")
   add_player(bo, "Bo")
@@ -104,6 +104,13 @@ pub fn shown_pair(tab: BrowserTab, number: Int) -> (Int, Int) {
 pub fn shown_question(tab: BrowserTab) -> ((Int, Int), (Int, Int)) {
   (shown_pair(tab, 1), shown_pair(tab, 2))
 }
+
+// The answer that choosing this pair would give.
+pub fn shown_answer(tab: BrowserTab, number: Int) -> Answer {
+  over(shown_pair(tab, number), shown_pair(tab, 3 - number))
+}
+
+pub fn warns_of_unsaved(tab: BrowserTab) -> Bool { tab.has_text(css("body"), "couldn't be saved") }
 
 pub fn tick_in(tab: BrowserTab, selector: Str) -> Int {
   tab.attribute(css(selector), "data-tick")?.to_int() else panic("no shape at {selector}")

@@ -1,8 +1,8 @@
 import json
 import test_tabs { BrowserTab, css, open_tab, role, wait }
 import ./browsing {
-  add_player, all_saved, answer_with, answers_of, ask_to_remove, say_yes, shown_pair, open_with,
-  pick, rename, switch_to, tick_in,
+  add_player, all_saved, answer_with, answers_of, ask_to_remove, open_with, pick, rename, say_yes,
+  shown_question, switch_to, tick_in,
 }
 import ./cards { Card, KeptRuler }
 import ./helpers { cy, di, over }
@@ -41,7 +41,7 @@ fn open_bare_address(tab: BrowserTab) {
 }
 
 // Aki's halfway is stage 7.2 and Bo's is 12.8. It's Bo's turn.
-fn aki_and_bo() -> BrowserTab {
+fn open_with_two_rulers() -> BrowserTab {
   tab = open_with([over((0, 10), (10, 20))])
   rename(tab, "Aki")
   add_player(tab, "Bo")
@@ -58,7 +58,7 @@ test "with no rulers the line-up says so, and invites the player to judge" {
 }
 
 test "any two can be compared, and the player whose turn it is is You" {
-  tab = aki_and_bo()
+  tab = open_with_two_rulers()
   open_link(tab, Pacing.tinker())
   expect compared(tab) == ["You: stage 12.8", "The tinker: stage 13.5"]
   compare(tab, "Aki", "Bo")
@@ -95,13 +95,13 @@ test "someone else who is named You is told apart from the player whose turn it 
 
 fn answer_ten_times(tab: BrowserTab, prefers_later: Bool) {
   for _ in 0..10 {
-    is_first_later = shown_pair(tab, 1) > shown_pair(tab, 2)
-    pick(tab, if is_first_later == prefers_later { 1 } else { 2 })
+    (one, other) = shown_question(tab)
+    pick(tab, if (one > other) == prefers_later { 1 } else { 2 })
   }
 }
 
 test "pasting a link chooses this player and that link, even if it's already in the address" {
-  tab = aki_and_bo()
+  tab = open_with_two_rulers()
   open_link(tab, each(cy(), di()))
   compare(tab, "Aki", "Bo")
   tab.type("Their link", link_to(cy(), "Cy", "/"))
@@ -137,7 +137,7 @@ test "a player is a rough sketch until their 30th answer" {
 }
 
 test "the line-up follows what another tab does, and points out a player's damaged answers" {
-  tab = aki_and_bo()
+  tab = open_with_two_rulers()
   tab.click("Friend")
   expect tab.texts(css(".line-up .stage")) == ["Stage 7.2", "Stage 12.8"]
   tab.store(:local, "answers", "{json.encode(over((10, 20), (0, 10)))}?")
@@ -248,7 +248,7 @@ test "whoever is kept, Friend names just those who have the link's ruler, or say
 }
 
 test "a friend can't have a player's name or a turn, and a player can't have a friend's name" {
-  tab = aki_and_bo()
+  tab = open_with_two_rulers()
   before = all_saved(tab)
   open_link(tab, cy())
   keep_as(tab, " aki")
@@ -289,8 +289,8 @@ test "with 24 people nobody can be added, but a kept friend can be replaced, or 
 }
 
 test "starting over erases one player's answers, and nothing of anyone else's" {
-  tab = aki_and_bo()
-  question = (shown_pair(tab, 1), shown_pair(tab, 2))
+  tab = open_with_two_rulers()
+  question = shown_question(tab)
   keep(tab, cy())
   others = all_saved(tab).filter(((key, _)) => key != "answers")
   switch_to(tab, "Aki")
@@ -305,11 +305,11 @@ test "starting over erases one player's answers, and nothing of anyone else's" {
   tab.click("Judge")
   expect tab.is_visible("Question 1 of 30")
   switch_to(tab, "Bo")
-  expect (shown_pair(tab, 1), shown_pair(tab, 2)) == question
+  expect shown_question(tab) == question
 }
 
 test "a player with no answers sees players, kept friends and the address, earliest first" {
-  tab = aki_and_bo()
+  tab = open_with_two_rulers()
   keep(tab, di())
   keep(tab, cy())
   add_player(tab, "Ed")

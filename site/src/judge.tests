@@ -3,8 +3,9 @@ import random
 import test_tabs { BrowserTab, css, open_tab, wait }
 import ./answers { Answer }
 import ./browsing {
-  add_player, aki_and_bo, all_saved, answer_as_tail_watcher, answer_with, answers_of, open_with,
-  pick, play_as_tail_watcher, rename, saved_in, say_yes, shown_question, switch_to,
+  add_player, all_saved, answer_as_tail_watcher, answer_with, answers_of, open_with, pick,
+  play_as_tail_watcher, saved_in, shown_answer, shown_question, switch_to, tabs_of_aki_and_bo,
+  warns_of_unsaved,
 }
 import ./fit { Fit }
 import ./helpers { over }
@@ -12,7 +13,7 @@ import ./questions { next_question }
 
 with test_tabs
 
-fn is_at(tab: BrowserTab, number: Int, uncertainty: Str) -> Bool {
+fn is_at_question(tab: BrowserTab, number: Int, uncertainty: Str) -> Bool {
   tab.is_visible("Question {number} of 30") and tab.texts(css("#uncertainty")) == [uncertainty]
 }
 
@@ -26,9 +27,9 @@ fn expect_no_offer(tab: BrowserTab, reason: Str) {
 test "an answer that's taken back leaves no trace, and its question is asked again" {
   tab = open_tab("/")
   answer_with(tab, (10, 20))
-  expect is_at(tab, 2, "±32.2%") and tab.texts(css("#obstacle")).join("") == ""
+  expect is_at_question(tab, 2, "±32.2%") and tab.texts(css("#obstacle")).join("") == ""
   tab.click("Take back")
-  expect is_at(tab, 1, "±41.0%") and shown_question(tab) == ((0, 10), (10, 20))
+  expect is_at_question(tab, 1, "±41.0%") and shown_question(tab) == ((0, 10), (10, 20))
   expect tab.texts(css(".feedback")) == ["Answer 1 was taken back."]
   tab.click("Halfway")
   expect tab.is_visible("Still all tanuki")
@@ -50,19 +51,19 @@ test "U takes back one answer, even in the half second after it" {
   tab = open_tab("/")
   answer_with(tab, (0, 10))
   tab.press("2")
-  expect is_at(tab, 3, "±23.7%")
+  expect is_at_question(tab, 3, "±23.7%")
   wait(100ms)
   tab.press(key)
-  expect is_at(tab, 2, "±32.2%") and shown_question(tab) == ((0, 6), (9, 20))
+  expect is_at_question(tab, 2, "±32.2%") and shown_question(tab) == ((0, 6), (9, 20))
   expect_no_offer(tab, "Only one answer can be taken back.")
 
   answer_with(tab, (0, 6))
-  expect is_at(tab, 3, "±28.0%")
+  expect is_at_question(tab, 3, "±28.0%")
   tab.click("Halfway")
   expect tab.is_visible("Your halfway is stage 5.5 of 20")
   tab.click("Judge")
   tab.press(key)
-  expect is_at(tab, 2, "±32.2%") and saved_in(tab).answers == [over((0, 10), (10, 20))]
+  expect is_at_question(tab, 2, "±32.2%") and saved_in(tab).answers == [over((0, 10), (10, 20))]
 }
 
 test "once an answer is taken back, every screen and the link are as they were" {
@@ -72,7 +73,7 @@ test "once an answer is taken back, every screen and the link are as they were" 
   pick(tab, 1)
   expect other_screens(tab) != before
   tab.click("Take back")
-  expect is_at(tab, 8, "±17.1%") and other_screens(tab) == before
+  expect is_at_question(tab, 8, "±17.1%") and other_screens(tab) == before
 }
 
 fn expect_contradiction_stays(tab: BrowserTab) {
@@ -92,7 +93,7 @@ test "a contradiction can't be taken back, at once or after a visit to Answers" 
   for control in ["Answers", "Judge"] { tab.click(control) }
   expect_contradiction_stays(tab)
   for _ in 0..2 {
-    expect is_at(tab, 9, "±20.3%")
+    expect is_at_question(tab, 9, "±20.3%")
     tab.click("Answers")
     expect tab.texts(css(".verdict"))[7] == "Contradicts earlier answers taken together"
     tab.reload()
@@ -102,12 +103,13 @@ test "a contradiction can't be taken back, at once or after a visit to Answers" 
 test "an answer that fits can be taken back after a contradiction, which stays" {
   tab = open_tab("/")
   for number in [1, 2, 1, 2] { pick(tab, number) }
-  expect tab.has_text(css(".feedback"), "Contradicts answer 1.") and is_at(tab, 5, "±29.7%")
+  expect tab.has_text(css(".feedback"), "Contradicts answer 1.")
+    and is_at_question(tab, 5, "±29.7%")
   expect_contradiction_stays(tab)
   pick(tab, 2)
-  expect is_at(tab, 6, "±18.5%")
+  expect is_at_question(tab, 6, "±18.5%")
   tab.click("Take back")
-  expect is_at(tab, 5, "±29.7%")
+  expect is_at_question(tab, 5, "±29.7%")
   expect_no_offer(tab, "Only one answer can be taken back.")
 }
 
@@ -236,7 +238,7 @@ test "of two tabs on one turn, only the last to answer can take back" {
   answer_with(second, (0, 6))
   expect_no_offer(first, "Another tab changed your answers.")
   second.click("Take back")
-  expect is_at(first, 2, "±32.2%") and is_at(second, 2, "±32.2%")
+  expect is_at_question(first, 2, "±32.2%") and is_at_question(second, 2, "±32.2%")
   expect_no_offer(first, "Another tab changed your answers.")
   expect_no_offer(second, "Only one answer can be taken back.")
 }
@@ -267,11 +269,11 @@ test "a tab that slept through another's answer, and then answered, takes back o
   tab.store(:local, "answers", "\{\"answers\":{json.encode(missed)}}", is_heard: false)
   answer_with(tab, (0, 10))
   tab.click("Take back")
-  expect saved_in(tab).answers == missed and is_at(tab, 3, "±28.0%")
+  expect saved_in(tab).answers == missed and is_at_question(tab, 3, "±28.0%")
 }
 
 test "taking back doesn't bring back a player who was removed" {
-  (_, bo) = aki_and_bo()
+  (_, bo) = tabs_of_aki_and_bo()
   pick(bo, 1)
   is_heard = each(false, true)
   for (key, _) in all_saved(bo) {
@@ -283,7 +285,7 @@ test "taking back doesn't bring back a player who was removed" {
 }
 
 test "one player's taking back leaves another's answer, and their offer" {
-  (aki, bo) = aki_and_bo()
+  (aki, bo) = tabs_of_aki_and_bo()
   answer_with(aki, (0, 10))
   answer_with(bo, (10, 20))
   aki.click("Take back")
@@ -304,16 +306,14 @@ test "taking back keeps damaged text, and the answers that were rescued from it"
   expect saved_in(tab).answers == [over((0, 10), (10, 20))] and saved_in(tab).damaged == [text]
 }
 
-fn warns(tab: BrowserTab) -> Bool { tab.has_text(css("body"), "couldn't be saved") }
-
 test "taking back the only unsaved answer leaves nothing to warn of" {
   tab = if each(false, true) { open_tab("/") } else { open_with([over((0, 10), (10, 20))]) }
   (saved, question) = (all_saved(tab), shown_question(tab))
   tab.set_storage_full(true)
   pick(tab, 1)
-  expect warns(tab)
+  expect warns_of_unsaved(tab)
   tab.click("Take back")
-  expect not warns(tab) and all_saved(tab) == saved and shown_question(tab) == question
+  expect not warns_of_unsaved(tab) and all_saved(tab) == saved and shown_question(tab) == question
 }
 
 test "a taking back that can't be saved is warned of, and saved with the next answer" {
@@ -321,10 +321,10 @@ test "a taking back that can't be saved is warned of, and saved with the next an
   answer_with(tab, (10, 20))
   tab.set_storage_full(true)
   tab.click("Take back")
-  expect warns(tab) and is_at(tab, 1, "±41.0%")
+  expect warns_of_unsaved(tab) and is_at_question(tab, 1, "±41.0%")
   tab.set_storage_full(false)
   answer_with(tab, (0, 10))
-  expect not warns(tab) and saved_in(tab).answers == [over((0, 10), (10, 20))]
+  expect not warns_of_unsaved(tab) and saved_in(tab).answers == [over((0, 10), (10, 20))]
 }
 
 test "a tab with unsaved answers doesn't save one that another has taken back" {
@@ -337,7 +337,7 @@ test "a tab with unsaved answers doesn't save one that another has taken back" {
   expect_no_offer(second, "Another tab changed your answers.")
   pick(second, 1)
   second.click("Take back")
-  expect warns(second) and saved_in(second).answers.is_empty()
+  expect warns_of_unsaved(second) and saved_in(second).answers.is_empty()
 }
 
 type Step = answer | take_back | switch | start_over | visit_friend | reload
@@ -355,18 +355,17 @@ test "whatever two tabs do, each player has just the answers that weren't taken 
   names: List<Text> = ["Aki", "Bo"]
   var given = List.filled(2, List<Answer>()), turns = [0, 1]
   var offers: List<((Int, Int), (Int, Int))?> = [none, none]
-  (one, other) = aki_and_bo()
+  (one, other) = tabs_of_aki_and_bo()
   for (side, step) in steps {
     (tab, turn) = (if side == 0 { one } else { other }, turns[side])
     before = copy given[turn]
     match step {
       :answer => {
-        (first, second) = shown_question(tab)
         number = 1 + rng.below(2)
-        answer = if number == 1 { over(first, second) } else { over(second, first) }
+        answer = shown_answer(tab, number)
         fits = Fit.of(before).verdict_on(answer) == :fits
         given[turn].push(answer)
-        offers[side] = if fits { (first, second) } else { none }
+        offers[side] = if fits { shown_question(tab) } else { none }
         pick(tab, number)
       }
       :take_back => {
@@ -409,7 +408,7 @@ test "the thirtieth answer leads to Halfway, and can be taken back from Judge" {
   expect tab.has_text(css("#evidence"), "±6.9%")
   tab.click("Judge")
   tab.click("Take back")
-  expect is_at(tab, 30, "±7.1%")
+  expect is_at_question(tab, 30, "±7.1%")
   tab.click("Friend")
   expect tab.texts(css(".badge")) == ["rough sketch"]
   tab.click("Judge")

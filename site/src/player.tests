@@ -17,7 +17,7 @@ fn answer_and_open_link() -> BrowserTab {
   tab
 }
 
-fn is_at(tab: BrowserTab, name: Str, question: Int) -> Bool {
+fn is_turn_of(tab: BrowserTab, name: Str, question: Int) -> Bool {
   turn_in(tab) == name and tab.is_visible("Question {question} of 30")
 }
 
@@ -26,13 +26,13 @@ test "Back, Forward and a reload all show the player who was last given the turn
   tab = answer_and_open_link()
   add_player(tab, "Bo")
   tab.back()
-  expect is_at(tab, "Bo", 1)
+  expect is_turn_of(tab, "Bo", 1)
   tab.press("u")
   pick(tab, 1)
   tab.reload()
-  expect is_at(tab, "Bo", 2)
+  expect is_turn_of(tab, "Bo", 2)
   tab.forward()
-  expect is_at(tab, "Bo", 2) and answers_of(tab, "Player 1").size == 1
+  expect is_turn_of(tab, "Bo", 2) and answers_of(tab, "Player 1").size == 1
 }
 
 test "Back finds the offer ended just if the turn has changed, even if it then changed back" {
@@ -42,7 +42,7 @@ test "Back finds the offer ended just if the turn has changed, even if it then c
   if has_changed { add_player(tab, "Bo") }
   switch_to(tab, "Player 1")
   tab.back()
-  expect is_at(tab, "Player 1", 2) and tab.is_disabled("Take back") == has_changed
+  expect is_turn_of(tab, "Player 1", 2) and tab.is_disabled("Take back") == has_changed
   tab.press("u")
   expect saved_in(tab).answers.size == if has_changed { 1 } else { 0 }
 }
@@ -122,7 +122,7 @@ test "wherever a tab goes in its history, the turn and each answer are the last 
       else => tab.reload()
     }
 
-    expect is_at(tab, names[turn], given[turn] + 1)
+    expect is_turn_of(tab, names[turn], given[turn] + 1)
     expect names.map(name => answers_of(tab, name).size) == given
     if not has_answered_this_turn { expect tab.is_disabled("Take back") }
   }

@@ -1,5 +1,5 @@
 import test_tabs { css }
-import ./browsing { open_with, shown_pair }
+import ./browsing { open_with, shown_question }
 import ./helpers { over }
 import ./ruler { Ruler }
 import ./stages { Part }
@@ -224,7 +224,7 @@ test "the red mark moves to the stage that's asked about, once one that ties is 
   earlier = fit.least_certain_stage()
   use_up(edit fit, earlier)
   tab = open_with(fit.entries.map(entry => entry.answer))
-  (first, second) = (shown_pair(tab, 1), shown_pair(tab, 2))
+  (first, second) = shown_question(tab)
   red = [first.0, first.1, second.0, second.1].filter(
     stage => tab.count(css(".asking:nth-of-type({stage + 1})")) == 1
   )

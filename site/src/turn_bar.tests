@@ -3,8 +3,8 @@ import random
 import test_tabs { css, open_tab, role, wait }
 import ./answers { Answer }
 import ./browsing {
-  add_player, aki_and_bo, all_saved, answer_with, answers_of, ask_to_remove, say_yes, open_with,
-  pick, rename, shown_pair, switch_to, turn_in,
+  add_player, all_saved, answer_with, answers_of, ask_to_remove, open_with, pick, rename, say_yes,
+  shown_answer, switch_to, tabs_of_aki_and_bo, turn_in,
 }
 import ./cards { Card }
 import ./helpers { over }
@@ -162,7 +162,7 @@ test "answers that couldn't be saved outlast a change of turn, and stay with the
   answer_with(tab, (0, 10))
   expect tab.has_text(role(:alert), "The latest changes for Bo couldn't be saved")
   switch_to(tab, "Bo")
-  second = over(shown_pair(tab, 1), shown_pair(tab, 2))
+  second = shown_answer(tab, 1)
   pick(tab, 1)
   expect answers_of(tab, "Bo") == [over((10, 20), (0, 10)), second]
   expect answers_of(tab, "Player 1") == [over((0, 10), (10, 20))] and tab.count(role(:alert)) == 0
@@ -187,11 +187,11 @@ test "a name that another tab has just taken is refused, even if this tab slept 
 
 test "two tabs answer by turns, and one whose player is removed takes no more answers" {
   set_time_limit(120s)
-  (aki, bo) = aki_and_bo()
+  (aki, bo) = tabs_of_aki_and_bo()
   var given = List.filled(2, List<Answer>())
   for _ in 0..3 {
     for i, tab in [aki, bo] {
-      given[i].push(over(shown_pair(tab, 1 + i), shown_pair(tab, 2 - i)))
+      given[i].push(shown_answer(tab, 1 + i))
       pick(tab, 1 + i)
     }
   }
@@ -215,7 +215,7 @@ test "two tabs answer by turns, and one whose player is removed takes no more an
 }
 
 test "a tab that slept through its player's removal gives the answer to nobody" {
-  (_, bo) = aki_and_bo()
+  (_, bo) = tabs_of_aki_and_bo()
   for (key, _) in all_saved(bo) {
     if key != "player/1" { bo.store(:local, key, none, is_heard: false) }
   }
@@ -226,7 +226,7 @@ test "a tab that slept through its player's removal gives the answer to nobody" 
 }
 
 test "a newcomer doesn't get the tab of someone who was removed, even with the same name" {
-  (aki, bo) = aki_and_bo()
+  (aki, bo) = tabs_of_aki_and_bo()
   ask_to_remove(aki, "Bo")
   say_yes(aki)
   add_player(aki, "Bo")
@@ -235,7 +235,7 @@ test "a newcomer doesn't get the tab of someone who was removed, even with the s
 }
 
 test "removing asks first, leaves no copy, and passes this tab's turn on" {
-  (aki, bo) = aki_and_bo()
+  (aki, bo) = tabs_of_aki_and_bo()
   pick(bo, 1)
   bos = all_saved(bo).filter(((key, _)) => key != "player/1")
   for key in ["answers", "answers.replaced", "answers.unread"] { aki.store(:local, key, "[7") }
@@ -249,7 +249,7 @@ test "removing asks first, leaves no copy, and passes this tab's turn on" {
 }
 
 test "the last player can't be removed, even by two tabs that ask at once" {
-  (aki, bo) = aki_and_bo()
+  (aki, bo) = tabs_of_aki_and_bo()
   ask_to_remove(aki, "Bo")
   ask_to_remove(bo, "Aki")
   say_yes(aki)
@@ -259,7 +259,7 @@ test "the last player can't be removed, even by two tabs that ask at once" {
 }
 
 test "a yes or a new name that comes after a removal doesn't bring the player back" {
-  (aki, bo) = aki_and_bo()
+  (aki, bo) = tabs_of_aki_and_bo()
   pick(bo, 1)
   is_renaming = each(false, true)
   bo.click("Answers")
@@ -282,14 +282,14 @@ test "whatever two tabs do, each player has just the answers given under their n
   // The model is the players in the order that they came, and the name on each tab's turn.
   var players: List<(Text, List<Answer>)> = [("Aki", []), ("Bo", [])]
   var turns: List<Text> = ["Aki", "Bo"]
-  (aki, bo) = aki_and_bo()
+  (aki, bo) = tabs_of_aki_and_bo()
   for count, (side, step) in steps {
     tab = if side == 0 { aki } else { bo }
     own = players.find_where(it => it.0 == turns[side])
     (new_name, anyone) = ("No. {count}", rng.below(players.size))
     match (step, own) {
       (:answer, some(at)) => {
-        players[at].1.push(over(shown_pair(tab, 1), shown_pair(tab, 2)))
+        players[at].1.push(shown_answer(tab, 1))
         tab.press("1")
       }
       (:answer, none) => tab.press("1")
