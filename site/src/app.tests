@@ -3,10 +3,11 @@ import random
 import test_tabs { css, open_tab, wait }
 import ./answers { Answer }
 import ./browsing {
-  answer_with, open_crowded, open_with, pick, play_as_tail_watcher, rename, saved_in, shown_answer,
-  shown_pair, shown_question, tick_in, warns_of_unsaved,
+  answer_with, ask_to_start_over, open_crowded, open_with, pick, play_as_tail_watcher, rename,
+  saved_in, shown_answer, shown_pair, shown_question, start_over, store_answers, tick_in,
+  warns_of_unsaved,
 }
-import ./helpers { over }
+import ./helpers { over, saved_text_of }
 import ./pacing { Pacing }
 import ./saved { Saved }
 import ./sharing { link_to, read_link }
@@ -109,12 +110,12 @@ test "after eight careless clicks, the next question still has an answer that fi
   expect feedback.has("There's no right answer. If it's close, go with your first impression.")
 }
 
+// There's no stage 99, so this answer can't be read.
+const past_the_end = `{"more":{"from":9,"to":99},"less":{"from":0,"to":2}}`
+
 test "an unreadable answer is pointed out, and the next click keeps it and the others" {
-  text = """
-    \{"answers":[\{"more":\{"from":0,"to":10},"less":\{"from":10,"to":20}},
-    \{"more":\{"from":9,"to":99},"less":\{"from":0,"to":2}},
-    \{"more":\{"from":5,"to":10},"less":\{"from":0,"to":4}}]}
-    """
+  whole: List<Answer> = [over((0, 10), (10, 20)), over((5, 10), (0, 4))]
+  text = saved_text_of([json.encode(whole[0]), "\n{past_the_end}", "\n{json.encode(whole[1])}"])
   tab = open_tab("/")
   tab.store(:local, "answers", text)
   tab.reload()
@@ -122,18 +123,16 @@ test "an unreadable answer is pointed out, and the next click keeps it and the o
   pick(tab, 1)
   tab.reload()
   expect tab.is_visible("Question 4 of 30") and tab.has_text(css(".alert"), "couldn't be read")
-  expect saved_in(tab).answers[..2] == [over((0, 10), (10, 20)), over((5, 10), (0, 4))]
+  expect saved_in(tab).answers[..2] == whole
   expect saved_in(tab).damaged == [text]
 
-  tab.click("Answers")
-  tab.click("Start over")
-  tab.click("Erase")
+  start_over(tab)
   expect tab.count(css(".alert")) == 0 and saved_in(tab) == Saved()
 }
 
 test "saved answers that make no sense give a fresh start, and the page says why" {
   tab = open_tab("/")
-  tab.store(:local, "answers", `{"answers":[{"more":{"from":9,"to":99},"less":{"from":0,"to":2}}]}`)
+  tab.store(:local, "answers", saved_text_of([past_the_end]))
   tab.reload()
   expect tab.is_visible("Question 1 of 30") and tab.has_text(css(".alert"), "couldn't be read")
 }
@@ -375,12 +374,10 @@ test "saved answers are judged afresh, but a link that was sent reads as it did"
 
 test "starting over asks first" {
   tab = open_with([over((0, 10), (10, 20))])
-  tab.click("Answers")
-  tab.click("Start over")
+  ask_to_start_over(tab)
   tab.press("escape")
   expect tab.count(css(".verdict")) == 1
-  tab.click("Start over")
-  tab.click("Erase")
+  start_over(tab)
   tab.click("Start judging")
   expect tab.is_visible("Question 1 of 30")
 }
@@ -388,9 +385,7 @@ test "starting over asks first" {
 test "a player whose saved text held no whole answer can start over" {
   tab = open_tab("/")
   tab.store(:local, "answers", `{"answers":[{"more":{"fr`)
-  tab.click("Answers")
-  tab.click("Start over")
-  tab.click("Erase")
+  start_over(tab)
   expect tab.count(css(".alert")) == 0 and tab.is_visible("Start judging")
 }
 
@@ -404,9 +399,7 @@ test "starting over erases the copy that was kept of an earlier save" {
   )
   pick(tab, 1)
   expect tab.stored_keys(:local) == ["answers", "answers.replaced"]
-  tab.click("Answers")
-  tab.click("Start over")
-  tab.click("Erase")
+  start_over(tab)
   expect tab.stored_keys(:local) == ["answers"]
 }
 
@@ -414,9 +407,9 @@ test "whatever is saved, the player can erase every trace of it" {
   set_time_limit(120s)
   whole = `{"more":{"from":0,"to":9},"less":{"from":12,"to":20}}`
   text = each(
-    "\{\"answers\":[{whole}]}",
+    saved_text_of([whole]),
     "\{ \"answers\": [{whole}] }",
-    "\{\"answers\":[{whole},7]}",
+    saved_text_of([whole, "7"]),
     `{"answers":[],"damaged":["7"]}`,
     "7",
   )
@@ -426,9 +419,7 @@ test "whatever is saved, the player can erase every trace of it" {
 
   // The first version left a text that it couldn't read under this key.
   if each(false, true) { tab.store(:local, "answers.unread", "[{whole}") } else { pick(tab, 1) }
-  tab.click("Answers")
-  tab.click("Start over")
-  tab.click("Erase")
+  start_over(tab)
   expect tab.stored_keys(:local) == ["answers"] and saved_in(tab) == Saved()
 }
 
@@ -442,7 +433,7 @@ test "answers from two tabs are all kept" {
 test "a tab that slept through another's answer adds to it, and saves the pair that it showed" {
   tab = open_with([over((0, 10), (10, 20))])
   missed: List<Answer> = [over((0, 10), (10, 20)), over((9, 12), (0, 2))]
-  tab.store(:local, "answers", "\{\"answers\":{json.encode(missed)}}", is_heard: false)
+  store_answers(tab, missed, is_heard: false)
   shown = shown_answer(tab, 1)
   pick(tab, 1)
   expect saved_in(tab).answers == missed + [shown]
@@ -474,8 +465,7 @@ test "whatever two tabs do, what's saved is each answer since the last erasure" 
         tab.press("1")
       }
       :keep_answers | :erase_answers => {
-        tab.click("Answers")
-        tab.click("Start over")
+        ask_to_start_over(tab)
         tab.click(if step == :erase_answers { "Erase" } else { "Cancel" })
         if step == :erase_answers { model.clear() }
       }

@@ -3,12 +3,12 @@ import json
 import test_tabs { BrowserTab, css, open_tab, wait }
 import ./answers { Answer }
 import ./cards { Card, KeptRuler }
-import ./helpers { di, over }
+import ./helpers { di, over, saved_text }
 import ./saved { Saved }
 
 pub fn open_with(answers: List<Answer>, browser: Str = "tab") -> BrowserTab {
   tab = open_tab("/", browser: browser)
-  tab.store(:local, "answers", "\{\"answers\":{json.encode(answers)}}")
+  store_answers(tab, answers)
   tab.reload()
   tab
 }
@@ -28,15 +28,30 @@ pub fn open_crowded() -> BrowserTab {
     if number > 20 {
       tab.store(:local, "friend/{number}/x", json.encode(Card { name, ruler: KeptRuler.of(di()) }))
     } else if number > 1 {
-      answer = json.encode(over((0, number - 1), (number - 1, 20)))
-      tab.store(:local, "player/{number}/x", json.encode(Card { name }))
-      tab.store(:local, "answers/player/{number}/x", "\{\"answers\":[{answer}]}")
+      id = "player/{number}/x"
+      tab.store(:local, id, json.encode(Card { name }))
+      store_answers(tab, [over((0, number - 1), (number - 1, 20))], id: id)
     } else {
       tab.store(:local, "player/1", json.encode(Card { name }))
     }
   }
 
   tab
+}
+
+// This is spelled out apart from roster.stet, so that a change to the keys gets noticed.
+fn key_of_answers(id: Str) -> Text {
+  if id == "player/1" { "answers" } else { "answers/{id}" }
+}
+
+// Saves a player's answers as another tab would. A tab that's asleep doesn't hear of that.
+pub fn store_answers(
+  tab: BrowserTab,
+  answers: [Answer],
+  id: Str = "player/1",
+  is_heard: Bool = true,
+) {
+  tab.store(:local, key_of_answers(id), saved_text(answers), is_heard: is_heard)
 }
 
 pub fn saved_in(tab: BrowserTab) -> Saved {
@@ -50,7 +65,7 @@ pub fn answers_of(tab: BrowserTab, name: Str) -> List<Answer> {
     json.try_decode<Card>(tab.stored(:local, key) else "")?.name == name
   }) else panic("{name} isn't saved")
 
-  text = tab.stored(:local, if id == "player/1" { "answers" } else { "answers/{id}" }) else "\{}"
+  text = tab.stored(:local, key_of_answers(id)) else "\{}"
   json.try_decode<Saved>(text)?.answers else panic("{name}'s answers can't be read")
 }
 
@@ -85,6 +100,18 @@ pub fn rename(tab: BrowserTab, name: Str) {
 pub fn ask_to_remove(tab: BrowserTab, name: Str) {
   tab.click("Remove…")
   tab.click("Remove {name}")
+}
+
+// This stops at its question too.
+pub fn ask_to_start_over(tab: BrowserTab) {
+  tab.click("Answers")
+  tab.click("Start over")
+}
+
+// Leaves the tab under Answers.
+pub fn start_over(tab: BrowserTab) {
+  ask_to_start_over(tab)
+  tab.click("Erase")
 }
 
 pub fn say_yes(tab: BrowserTab) { tab.click(css(".confirm-buttons .danger")) }

@@ -1,8 +1,8 @@
 import json
 import test_tabs { BrowserTab, css, open_tab, role, wait }
 import ./browsing {
-  add_player, all_saved, answer_with, answers_of, ask_to_remove, open_with, pick, rename, say_yes,
-  shown_question, switch_to, tick_in,
+  add_player, all_saved, answer_with, answers_of, ask_to_remove, ask_to_start_over, open_with, pick,
+  rename, say_yes, shown_question, store_answers, switch_to, tick_in,
 }
 import ./cards { Card, KeptRuler }
 import ./helpers { cy, di, over }
@@ -150,8 +150,8 @@ test "the line-up follows what another tab does, and points out a player's damag
 test "a long line-up fills in between frames, and says how many are to come" {
   set_time_limit(120s)
   tab = open_with([])
-  text = "\{\"answers\":{json.encode(List.filled(500, over((0, 10), (10, 20))))}}"
-  for number in 2..=4 { tab.store(:local, "answers/player/{number}/x", text) }
+  answers = List.filled(500, over((0, 10), (10, 20)))
+  for number in 2..=4 { store_answers(tab, answers, id: "player/{number}/x") }
   tab.click("Friend")
   expect tab.is_visible("Working out 1 more ruler…")
   wait(1s)
@@ -294,8 +294,7 @@ test "starting over erases one player's answers, and nothing of anyone else's" {
   keep(tab, cy())
   others = all_saved(tab).filter(((key, _)) => key != "answers")
   switch_to(tab, "Aki")
-  tab.click("Answers")
-  tab.click("Start over")
+  ask_to_start_over(tab)
   expect tab.is_visible("Start over as Aki?")
   say_yes(tab)
   expect answers_of(tab, "Aki").is_empty()

@@ -1,3 +1,4 @@
+import json
 import ./answers { Answer, Pair }
 import ./pacing { Pacing }
 import ./ruler { Ruler }
@@ -6,6 +7,12 @@ import ./ruler { Ruler }
 pub fn over(more: (Int, Int), less: (Int, Int)) -> Answer {
   Answer { more: Pair { from: more.0, to: more.1 }, less: Pair { from: less.0, to: less.1 } }
 }
+
+// Answers as the first version saved them. It's spelled out, so that it doesn't follow the page.
+pub fn saved_text(answers: [Answer]) -> Text { saved_text_of(answers.map(it => json.encode(it))) }
+
+// Any of the items may be damaged.
+pub fn saved_text_of(items: [Text]) -> Text { "\{\"answers\":[{items.join(",")}]}" }
 
 // Two friends whose halfways are both stage 10, though their rulers part before it.
 pub fn cy() -> Pacing { friend("Cy", List.filled_by(21, stage => 50 * stage), 40) }

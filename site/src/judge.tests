@@ -4,8 +4,8 @@ import test_tabs { BrowserTab, css, open_tab, wait }
 import ./answers { Answer }
 import ./browsing {
   add_player, all_saved, answer_as_tail_watcher, answer_with, answers_of, open_with, pick,
-  play_as_tail_watcher, saved_in, shown_answer, shown_question, switch_to, tabs_of_aki_and_bo,
-  warns_of_unsaved,
+  play_as_tail_watcher, saved_in, shown_answer, shown_question, start_over, store_answers,
+  switch_to, tabs_of_aki_and_bo, warns_of_unsaved,
 }
 import ./fit { Fit }
 import ./helpers { over }
@@ -150,7 +150,7 @@ test "whatever came before, U takes back an answer that fits, and no kind of con
   mishap = each(Mishap.all)
   if mishap == :missed_opposite { earlier.push(answer.reversed()) }
   if mishap == :missed_erasure { earlier.clear() }
-  tab.store(:local, "answers", "\{\"answers\":{json.encode(earlier)}}", is_heard: false)
+  store_answers(tab, earlier, is_heard: false)
   tab.set_storage_full(mishap == :storage_full)
   answer_with(tab, (answer.more.from, answer.more.to))
 
@@ -206,7 +206,8 @@ test "starting over ends the offer, even if that can't be saved" {
   tab = open_with([over((0, 10), (10, 20))])
   pick(tab, 1)
   tab.set_storage_full(each(false, true))
-  for control in ["Answers", "Start over", "Erase", "Judge"] { tab.click(control) }
+  start_over(tab)
+  tab.click("Judge")
   expect_no_offer(tab, "There's no answer to take back.")
 }
 
@@ -248,7 +249,7 @@ test "a tab that slept through another's change takes nothing back" {
   answer_with(tab, (0, 10))
   theirs: List<Answer> =
     each([], [over((10, 20), (0, 10))], [over((0, 10), (10, 20)), over((0, 6), (9, 20))])
-  tab.store(:local, "answers", "\{\"answers\":{json.encode(theirs)}}", is_heard: false)
+  store_answers(tab, theirs, is_heard: false)
   tab.click("Take back")
   expect saved_in(tab).answers == theirs and tab.is_visible("Question {theirs.size + 1} of 30")
   expect_no_offer(tab, "Another tab changed your answers.")
@@ -258,7 +259,7 @@ test "a tab that hears of a change only once it's been undone takes nothing back
   tab = open_tab("/")
   answer_with(tab, (0, 10))
   left = tab.stored(:local, "answers")
-  tab.store(:local, "answers", `{"answers":[]}`, is_heard: false)
+  store_answers(tab, [], is_heard: false)
   tab.store(:local, "answers", left)
   expect_no_offer(tab, "Another tab changed your answers.")
 }
@@ -266,7 +267,7 @@ test "a tab that hears of a change only once it's been undone takes nothing back
 test "a tab that slept through another's answer, and then answered, takes back only its own" {
   tab = open_tab("/")
   missed: List<Answer> = [over((0, 10), (10, 20)), over((0, 6), (9, 20))]
-  tab.store(:local, "answers", "\{\"answers\":{json.encode(missed)}}", is_heard: false)
+  store_answers(tab, missed, is_heard: false)
   answer_with(tab, (0, 10))
   tab.click("Take back")
   expect saved_in(tab).answers == missed and is_at_question(tab, 3, "±28.0%")
@@ -381,7 +382,8 @@ test "whatever two tabs do, each player has just the answers that weren't taken 
       }
       :start_over if before.is_empty() => continue
       :start_over => {
-        for control in ["Answers", "Start over", "Erase", "Judge"] { tab.click(control) }
+        start_over(tab)
+        tab.click("Judge")
         given[turn].clear()
         offers[side] = none
       }

@@ -1,10 +1,8 @@
-import ./helpers { over }
+import ./helpers { over, saved_text_of }
 
 fn three_answers() -> List<Answer> {
   [over((0, 10), (10, 20)), over((12, 16), (0, 4)), over((0, 10), (10, 20))]
 }
-
-fn text_of(items: [Text]) -> Text { "\{\"answers\":[{items.join(",")}]}" }
 
 test "what the first version saved is read as it was" {
   expect read(`{"answers":[{"more":{"from":0,"to":9},"less":{"from":12,"to":20}}]}`)
@@ -25,7 +23,7 @@ test "an unreadable answer costs none of the others, wherever it is" {
     ),
   )
 
-  text = text_of(items)
+  text = saved_text_of(items)
   expect read(text) == Saved { answers: three_answers(), damaged: [text] }
 }
 
@@ -63,7 +61,7 @@ test "answers under a name that isn't known are still found" {
 }
 
 test "a second mishap doesn't count the answers in the first one's text again" {
-  first = text_of(three_answers().map(answer => json.encode(answer)) + ["7"])
+  first = saved_text_of(three_answers().map(answer => json.encode(answer)) + ["7"])
   second = "?{json.encode(read(first))}"
   expect read(second) == Saved { answers: three_answers(), damaged: [second] }
 }

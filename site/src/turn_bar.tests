@@ -4,7 +4,7 @@ import test_tabs { css, open_tab, role, wait }
 import ./answers { Answer }
 import ./browsing {
   add_player, all_saved, answer_with, answers_of, ask_to_remove, open_with, pick, rename, say_yes,
-  shown_answer, switch_to, tabs_of_aki_and_bo, turn_in,
+  shown_answer, start_over, store_answers, switch_to, tabs_of_aki_and_bo, turn_in,
 }
 import ./cards { Card }
 import ./helpers { over }
@@ -78,7 +78,7 @@ test "a player who was saved with a blank name or a lookalike keeps their answer
   rename(tab, "Bo Li")
   theirs: List<Answer> = [over((10, 20), (0, 10)), over((9, 20), (0, 6))]
   tab.store(:local, "player/2/x", json.encode(Card { name: each("Bo  Li", "\u{200b}") }))
-  tab.store(:local, "answers/player/2/x", "\{\"answers\":{json.encode(theirs)}}")
+  store_answers(tab, theirs, id: "player/2/x")
   saved = all_saved(tab)
   tab.reload()
   expect turn_in(tab) == "Bo Li" and tab.is_visible("Question 2 of 30")
@@ -145,9 +145,7 @@ test "a player whose name is lost keeps their answers, and the text is kept unti
   rename(tab, "Bo")
   expect tab.has_text(css(".alert"), "couldn't be read")
   expect (tab.stored(:local, key) else "").contains("scribble")
-  tab.click("Answers")
-  tab.click("Start over")
-  tab.click("Erase")
+  start_over(tab)
   expect tab.count(css(".alert")) == 0 and turn_in(tab) == "Bo"
   expect not (tab.stored(:local, key) else "").contains("scribble")
 }
@@ -308,7 +306,8 @@ test "whatever two tabs do, each player has just the answers given under their n
         players[at].0 = new_name
       }
       (:start_over, some(at)) if not players[at].1.is_empty() => {
-        for control in ["Answers", "Start over", "Erase", "Judge"] { tab.click(control) }
+        start_over(tab)
+        tab.click("Judge")
         players[at].1.clear()
       }
       (:remove, _) if players.size > 1 => {
