@@ -3,8 +3,8 @@ import random
 import test_tabs { css, open_tab, wait }
 import ./answers { Answer }
 import ./browsing {
-  answer_with, ask_to_start_over, open_crowded, open_with, pick, play_as_tail_watcher, rename,
-  saved_in, shown_answer, shown_pair, shown_question, start_over, store_answers, tick_in,
+  answer_with, ask_to_start_over, open_crowded, open_with, pick, pick_each, play_as_tail_watcher,
+  rename, saved_in, shown_answer, shown_pair, shown_question, start_over, store_answers, tick_in,
   warns_of_unsaved,
 }
 import ./helpers { over, saved_text_of }
@@ -89,7 +89,7 @@ test "a contradiction is pointed out, and widens the uncertainty" {
 // 4-6 over 13-20, so 3-6 is longer than 8-20.
 test "an answer that no ruler could agree with is pointed out, and widens the uncertainty" {
   tab = open_tab("/")
-  for number in [1, 1, 2, 2, 2, 2, 1] { pick(tab, number) }
+  pick_each(tab, "1122221")
   expect tab.texts(css("#uncertainty")) == ["±17.1%"]
   expect shown_question(tab) == ((3, 6), (10, 20))
   pick(tab, 2)

@@ -4,7 +4,9 @@ import test_tabs { BrowserTab, css, open_tab, wait }
 import ./answers { Answer }
 import ./cards { Card, KeptRuler }
 import ./helpers { di, over, saved_text }
+import ./pacing { Pacing }
 import ./saved { Saved }
+import ./sharing { link_to }
 
 pub fn open_with(answers: List<Answer>, browser: Str = "tab") -> BrowserTab {
   tab = open_tab("/", browser: browser)
@@ -75,6 +77,15 @@ pub fn tabs_of_aki_and_bo() -> (BrowserTab, BrowserTab) {
   rename(aki, "Aki")
   add_player(bo, "Bo")
   (aki, bo)
+}
+
+// Aki's halfway is stage 7.2 and Bo's is 12.8. It's Bo's turn.
+pub fn open_with_two_rulers() -> BrowserTab {
+  tab = open_with([over((0, 10), (10, 20))])
+  rename(tab, "Aki")
+  add_player(tab, "Bo")
+  answer_with(tab, (10, 20))
+  tab
 }
 
 pub fn turn_in(tab: BrowserTab) -> Text { tab.texts(css("#turn strong")).join("") }
@@ -148,6 +159,13 @@ pub fn pick(tab: BrowserTab, number: Int) {
   wait(1s)
 }
 
+// Takes the pairs to choose as digits, such as "121".
+pub fn pick_each(tab: BrowserTab, digits: Str) {
+  for digit in digits.bytes {
+    pick(tab, if digit == '1' { 1 } else { 2 })
+  }
+}
+
 pub fn answer_with(tab: BrowserTab, pair: (Int, Int)) {
   pick(
     tab,
@@ -167,3 +185,43 @@ pub fn answer_as_tail_watcher(tab: BrowserTab) {
 }
 
 fn seen_size(pair: (Int, Int)) -> Int { pair.1 - pair.0 + 2 * (min(pair.1, 5) - min(pair.0, 5)) }
+
+// Each place in the line-up, as in "Aki: Stage 7.2".
+pub fn line_up_stages(tab: BrowserTab) -> List<Text> {
+  (names, stages) = (lined_up(tab), tab.texts(css(".line-up .stage")))
+  List.filled_by(names.size, i => "{names[i]}: {stages[i]}")
+}
+
+pub fn lined_up(tab: BrowserTab) -> List<Text> { tab.texts(css(".line-up .name")) }
+
+pub fn compared(tab: BrowserTab) -> List<Text> { tab.texts(css(".portraits strong")) }
+
+pub fn compare(tab: BrowserTab, first: Str, second: Str) {
+  tab.type("Compare this ruler", first)
+  tab.type("With this one", second)
+}
+
+pub fn open_link(tab: BrowserTab, sent: Pacing) {
+  tab.visit(link_to(sent, sent.name, "/"))
+  tab.click("Friend")
+}
+
+pub fn keep(tab: BrowserTab, sent: Pacing) {
+  open_link(tab, sent)
+  tab.click("Keep")
+}
+
+pub fn keep_as(tab: BrowserTab, name: Str) {
+  tab.type("Keep it as", name)
+  tab.click("Keep")
+}
+
+pub fn open_bare_address(tab: BrowserTab) {
+  tab.visit("/")
+  tab.click("Friend")
+}
+
+pub fn paste(tab: BrowserTab, text: Str) {
+  tab.paste("Their link", text)
+  tab.click("Compare")
+}

@@ -1,53 +1,16 @@
 import json
 import test_tabs { BrowserTab, css, open_tab, role, wait }
 import ./browsing {
-  add_player, all_saved, answer_with, answers_of, ask_to_remove, ask_to_start_over, open_with, pick,
-  rename, say_yes, shown_question, store_answers, switch_to, tick_in,
+  add_player, all_saved, answers_of, ask_to_remove, ask_to_start_over, compare, compared, keep,
+  keep_as, line_up_stages, lined_up, open_bare_address, open_link, open_with, open_with_two_rulers,
+  paste, pick, rename, say_yes, shown_question, store_answers, switch_to, tick_in,
 }
 import ./cards { Card, KeptRuler }
-import ./helpers { cy, di, over }
+import ./helpers { cy, di, even_di, over }
 import ./ruler { Ruler }
 import ./sharing { link_to }
 
 with test_tabs
-
-fn lined_up(tab: BrowserTab) -> List<Text> { tab.texts(css(".line-up .name")) }
-
-fn compared(tab: BrowserTab) -> List<Text> { tab.texts(css(".portraits strong")) }
-
-fn compare(tab: BrowserTab, first: Str, second: Str) {
-  tab.type("Compare this ruler", first)
-  tab.type("With this one", second)
-}
-
-fn open_link(tab: BrowserTab, sent: Pacing) {
-  tab.visit(link_to(sent, sent.name, "/"))
-  tab.click("Friend")
-}
-
-fn keep(tab: BrowserTab, sent: Pacing) {
-  open_link(tab, sent)
-  tab.click("Keep")
-}
-
-fn keep_as(tab: BrowserTab, name: Str) {
-  tab.type("Keep it as", name)
-  tab.click("Keep")
-}
-
-fn open_bare_address(tab: BrowserTab) {
-  tab.visit("/")
-  tab.click("Friend")
-}
-
-// Aki's halfway is stage 7.2 and Bo's is 12.8. It's Bo's turn.
-fn open_with_two_rulers() -> BrowserTab {
-  tab = open_with([over((0, 10), (10, 20))])
-  rename(tab, "Aki")
-  add_player(tab, "Bo")
-  answer_with(tab, (10, 20))
-  tab
-}
 
 test "with no rulers the line-up says so, and invites the player to judge" {
   tab = open_tab("/")
@@ -107,11 +70,6 @@ test "pasting a link chooses this player and that link, even if it's already in 
   tab.type("Their link", link_to(cy(), "Cy", "/"))
   tab.click("Compare")
   expect compared(tab) == ["You: stage 12.8", "Cy: stage 10.0"]
-}
-
-fn paste(tab: BrowserTab, text: Str) {
-  tab.paste("Their link", text)
-  tab.click("Compare")
 }
 
 test "a link that's pasted after some words keeps its name, and is refused if it's cut short" {
@@ -375,4 +333,50 @@ test "a kept friend's damaged text is announced, rescued from, and kept until th
   ask_to_remove(tab, "Cy")
   say_yes(tab)
   expect tab.stored(:local, key) is none and tab.count(css(".alert")) == 0
+}
+
+test "the comparison follows the turn until either side is chosen by hand, and again after a reload" {
+  tab = open_tab("/")
+  pick(tab, 1)
+  rename(tab, "Aki")
+  add_player(tab, "Bo")
+  pick(tab, 2)
+  open_link(tab, even_di())
+  expect compared(tab) == ["You: stage 12.8", "Di: stage 10.0"]
+  switch_to(tab, "Aki")
+  expect compared(tab) == ["You: stage 7.2", "Di: stage 10.0"]
+  tab.type("With this one", "Bo")
+  switch_to(tab, "Bo")
+  expect compared(tab) == ["Aki: stage 7.2", "You: stage 12.8"]
+  tab.reload()
+  tab.click("Friend")
+  expect compared(tab) == ["You: stage 12.8", "Di: stage 10.0"]
+}
+
+test "the name to keep a ruler under outlasts another screen, and follows the link" {
+  tab = open_tab("/")
+  pick(tab, 1)
+  rename(tab, "Aki")
+  open_link(tab, even_di())
+  tab.type("Keep it as", "Dee")
+  for screen in ["Judge", "Friend"] { tab.click(screen) }
+  expect tab.value("Keep it as") == "Dee"
+  tab.click("Compare with the tinker")
+  expect tab.value("Keep it as") == "The tinker"
+  tab.click("Keep")
+  tab.back()
+  expect tab.value("Keep it as") == "Di"
+  expect line_up_stages(tab) == ["Aki: Stage 7.2", "Di: Stage 10.0", "The tinker: Stage 13.5"]
+  expect tab.texts(css(".badge")) == ["rough sketch", "from the link", "kept friend"]
+  expect compared(tab) == ["You: stage 7.2", "Di: stage 10.0"]
+}
+
+test "of two pasted links the last is read, and one with anything after its margins is refused" {
+  link = link_to(even_di(), "Di", "https://example.com/")
+  tab = open_tab("/")
+  tab.click("Friend")
+  paste(tab, "{link_to(Pacing.tinker(), "Bo", "https://example.com/")} {link}")
+  expect line_up_stages(tab) == ["Di: Stage 10.0"] and tab.count(role(:alert)) == 0
+  paste(tab, link + each(" what do you think?", "."))
+  expect tab.texts(role(:alert)) == ["That isn't a whole link to a ruler."]
 }

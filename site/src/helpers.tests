@@ -22,6 +22,9 @@ pub fn di(margin: Int = 50) -> Pacing {
   friend("Di", early + List.filled_by(10, step => 550 + 50 * step), margin)
 }
 
+// Cy's even ruler, under another name.
+pub fn even_di() -> Pacing { Pacing { ..cy(), name: "Di" } }
+
 fn friend(name: Str, marks: [Int], margin: Int) -> Pacing {
   margins = List.filled_by(21, stage => if 0 < stage < 20 { margin } else { 0 })
   Pacing { name, tint: :friend, ruler: Ruler(marks), margins }

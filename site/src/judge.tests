@@ -4,8 +4,8 @@ import test_tabs { BrowserTab, css, open_tab, wait }
 import ./answers { Answer }
 import ./browsing {
   add_player, all_saved, answer_as_tail_watcher, answer_with, answers_of, open_with, pick,
-  play_as_tail_watcher, saved_in, shown_answer, shown_question, start_over, store_answers,
-  switch_to, tabs_of_aki_and_bo, warns_of_unsaved,
+  pick_each, play_as_tail_watcher, saved_in, shown_answer, shown_question, start_over,
+  store_answers, switch_to, tabs_of_aki_and_bo, warns_of_unsaved,
 }
 import ./fit { Fit }
 import ./helpers { over }
@@ -68,7 +68,7 @@ test "U takes back one answer, even in the half second after it" {
 
 test "once an answer is taken back, every screen and the link are as they were" {
   tab = open_tab("/")
-  for number in [1, 1, 2, 2, 2, 2, 1] { pick(tab, number) }
+  pick_each(tab, "1122221")
   before = other_screens(tab)
   pick(tab, 1)
   expect other_screens(tab) != before
@@ -82,7 +82,7 @@ fn expect_contradiction_stays(tab: BrowserTab) {
 
 test "a contradiction can't be taken back, at once or after a visit to Answers" {
   tab = open_tab("/")
-  for number in [1, 1, 2, 2, 2, 2, 1] { pick(tab, number) }
+  pick_each(tab, "1122221")
   expect tab.is_enabled("Take back")
   tab.press("2")
   wait(100ms)
@@ -102,7 +102,7 @@ test "a contradiction can't be taken back, at once or after a visit to Answers" 
 
 test "an answer that fits can be taken back after a contradiction, which stays" {
   tab = open_tab("/")
-  for number in [1, 2, 1, 2] { pick(tab, number) }
+  pick_each(tab, "1212")
   expect tab.has_text(css(".feedback"), "Contradicts answer 1.")
     and is_at_question(tab, 5, "±29.7%")
   expect_contradiction_stays(tab)
@@ -422,7 +422,7 @@ test "the pairs stay put whatever can be taken back, and the keys work after a c
   set_time_limit(120s)
   tab = open_tab("/")
   tab.resize(each(320, 390, 700, 1280), 700)
-  for number in [1, 1, 2, 2, 2, 2, 1] { pick(tab, number) }
+  pick_each(tab, "1122221")
   before = layout(tab)
   pick(tab, 1)
   tab.click("Take back")

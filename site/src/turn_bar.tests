@@ -3,8 +3,8 @@ import random
 import test_tabs { css, open_tab, role, wait }
 import ./answers { Answer }
 import ./browsing {
-  add_player, all_saved, answer_with, answers_of, ask_to_remove, open_with, pick, rename, say_yes,
-  shown_answer, start_over, store_answers, switch_to, tabs_of_aki_and_bo, turn_in,
+  add_player, all_saved, answer_with, answers_of, ask_to_remove, line_up_stages, open_with, pick,
+  rename, say_yes, shown_answer, start_over, store_answers, switch_to, tabs_of_aki_and_bo, turn_in,
 }
 import ./cards { Card }
 import ./helpers { over }
@@ -330,4 +330,21 @@ test "whatever two tabs do, each player has just the answers given under their n
       }
     }
   }
+}
+
+test "a lookalike gets their own name back, as it was saved, once the earlier person is renamed" {
+  tab = open_tab("/")
+  pick(tab, 1)
+  rename(tab, "Bo Li")
+  card = json.encode(Card { name: "Bo  Li" })
+  tab.store(:local, "player/2/x", card)
+  switch_to(tab, "Player 2")
+  pick(tab, 2)
+  switch_to(tab, "Bo Li")
+  rename(tab, "Aki")
+  tab.click("Friend")
+
+  // A browser draws the two spaces as one.
+  expect line_up_stages(tab) == ["Aki: Stage 7.2", "Bo Li: Stage 12.8"]
+  expect tab.stored(:local, "player/2/x") == card
 }
