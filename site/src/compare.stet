@@ -113,8 +113,8 @@ view KeepRuler(sent: Pacing) {
     skip if running
 
     {
-      people.catch_up()
-      if people.all.friend_named(typed) is some(kept) {
+      people.refresh_everyone()
+      if people.roster.friend_named(typed) is some(kept) {
         title = "Replace {kept.name()}?"
         detail =
           "The ruler that's kept for {kept.name()} will be erased, and this one kept instead."

@@ -15,11 +15,11 @@ data Worked { text: Text?, pacing: Pacing, answer_count: Size, has_damage: Bool 
 
 var worked = Map<Text, Worked>()
 
-live others = people.all.people.filter(it => it.id != player.id)
+live others = people.all.filter(it => it.id != player.id)
 
 pub live answers_texts = @others.map(it => (it.id, people.answers_text(it.id)))
 pub live waiting = @others.filter(it => it.role == :player and current_work(it.id) is none)
-pub live members = people.all.people.filter_map(it => member_for(it))
+pub live members = people.all.filter_map(it => member_for(it))
 pub live damaged = @others.filter(it => it.is_damaged() or current_work(it.id)?.has_damage == true)
 
 fn current_work(id: Str) -> Worked? {
@@ -47,7 +47,7 @@ fn member_for(person: Person) -> Member? {
 }
 
 pub fn work_out_rulers() {
-  @worked.retain((id, _) => people.all.find(id) is not none)
+  @worked.retain((id, _) => people.roster.find(id) is not none)
 
   var done = 0
   while @waiting.first() is some(person) {

@@ -67,7 +67,7 @@ view PairButton(pair: Pair, number: Int, keys: shortcuts.Keys, on.pick) {
 }
 
 view TakeBack(on.take_back) {
-  live obstacle: Text? = match people.offer?.standing {
+  live obstacle: Text? = match people.offer?.status {
     some(:open(_)) => none
     some(:contradiction) => "A contradiction can't be taken back."
     some(:used) => "Only one answer can be taken back."
@@ -92,7 +92,7 @@ view TakeBack(on.take_back) {
 
 view Feedback() {
   <p class="feedback" role="status">
-    if people.offer?.standing is some(:used) {
+    if people.offer?.status is some(:used) {
       <strong>"Answer {player.answer_count + 1} was taken back."</strong>
     } else if player.fitted.entries.last() is some(entry) and entry.verdict != :fits {
       <strong>

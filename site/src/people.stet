@@ -17,17 +17,18 @@ import ./saved { Saved }
 // A player's answers that this tab couldn't save, and the stored text that they're to replace.
 data Unsaved { text: Text, over: Text? }
 
-pub var all = read_roster()
+pub var roster = read_roster()
+pub live all = @roster.people
 
 // These are by id, and stay as text until they're needed.
-var stored = read_answers(@all)
+var stored = read_answers(@roster)
 var unsaved = Map<Text, Unsaved>()
 
 pub var offer: Offer? = none
 
-live other_tabs = storage.watch("", on.outside_change: catch_up())
+live other_tabs = storage.watch("", on.outside_change: refresh_everyone())
 
-pub live with_unsaved_changes = @all.players().filter(player => @unsaved.has(player.id))
+pub live with_unsaved_changes = @roster.players().filter(player => @unsaved.has(player.id))
 
 // A tab that hears late of a change and its undoing finds the text that it left. `storage.watch`
 // doesn't say whose answers changed, so the offer needs the browser's own event.
@@ -44,22 +45,21 @@ fn read_roster() -> Roster {
   Roster.of(ids_among(Storage.keys(:local)).map(id => (copy id, Storage.get(:local, id))))
 }
 
-fn read_answers(roster: Roster) -> Map<Text, Text?> {
-  Map.of(roster.players(), player => (player.id, Storage.get(:local, answers_key(player.id))))
+fn read_answers(everyone: Roster) -> Map<Text, Text?> {
+  Map.of(everyone.players(), player => (player.id, Storage.get(:local, answers_key(player.id))))
 }
 
-pub fn catch_up() {
-  roster = read_roster()
-  @stored = read_answers(roster)
-  @unsaved.retain((id, _) => roster.find(id) is not none)
-  @all = roster
+pub fn refresh_everyone() {
+  @roster = read_roster()
+  @stored = read_answers(@roster)
+  @unsaved.retain((id, _) => @stored.has(id))
   check_offer()
 }
 
 // Reads nobody else's answers, so that they can't slow judging. Gives false if the player has gone.
-fn catch_up_on(id: Str) -> Bool {
-  @all = read_roster()
-  if @all.find(id) is none { return false }
+fn refresh_player(id: Str) -> Bool {
+  @roster = read_roster()
+  if @roster.find(id) is none { return false }
 
   @stored[id] = Storage.get(:local, answers_key(id))
   check_offer()
@@ -94,7 +94,7 @@ pub fn add_answer(id: Str, answer: Answer, shown: Fit) {
       and answers_in(judged.entries) == kept.answers
   }
 
-  if not catch_up_on(id) { return }
+  if not refresh_player(id) { return }
 
   earlier = saved.read_or_new(answers_text(id))
   var answers = copy earlier
@@ -117,7 +117,7 @@ pub fn take_back(id: Str) -> Bool {
   claim never uses Storage.set except [save_answers]
   claim before save_answers(_, kept) { last Offer.earlier_for(id: id) returned some(kept) }
 
-  if not catch_up_on(id) { return false }
+  if not refresh_player(id) { return false }
   earlier = @offer?.earlier_for(id, @stored[id]) else return false
 
   save_answers(id, earlier)
@@ -128,8 +128,8 @@ pub fn take_back(id: Str) -> Bool {
 pub fn start_over(id: Str) {
   claim before Storage.set(_, key, _) { keys_of(id).has(key) }
 
-  catch_up()
-  player = @all.find(id) else return
+  refresh_everyone()
+  player = @roster.find(id) else return
 
   withdraw_offer()
   _ = @unsaved.swap_remove(id)
@@ -139,7 +139,7 @@ pub fn start_over(id: Str) {
     _ = Storage.set(:local, id, json.encode(Card { name: player.name() }))
   }
 
-  catch_up()
+  refresh_everyone()
 }
 
 // A tab that has fallen behind doesn't write over what another has saved since.
@@ -163,13 +163,13 @@ pub fn add_player(typed: Str) -> Text fails Refusal {
   claim never uses Storage.set except [save_new_card]
   claim before save_new_card(_, _) { Roster.name_for returned _ }
 
-  catch_up()
-  name = @all.name_for(none, typed)
+  refresh_everyone()
+  name = @roster.name_for(none, typed)
 
   // The first player needs no card while they're alone, but would vanish without one now.
-  if @all.find(first_id) is some(first) { save_new_card(first_id, first.card) }
+  if @roster.find(first_id) is some(first) { save_new_card(first_id, first.card) }
 
-  id = @all.next_id(:player, page.uuid())
+  id = @roster.next_id(:player, page.uuid())
   save_new_card(id, Card { name })
   id
 }
@@ -177,9 +177,9 @@ pub fn add_player(typed: Str) -> Text fails Refusal {
 pub fn rename(id: Str, typed: Str) fails Refusal {
   claim before Storage.set(_, key, _) { key == id and Roster.name_for returned _ }
 
-  catch_up()
-  player = @all.find(id) else fail Refusal.gone
-  name = @all.name_for(id, typed)
+  refresh_everyone()
+  player = @roster.find(id) else fail Refusal.gone
+  name = @roster.name_for(id, typed)
   save_card(id, Card { ..player.card, name })
 }
 
@@ -187,31 +187,31 @@ pub fn keep_friend(typed: Str, sent: Pacing) fails Refusal {
   claim never uses Storage.set except [save_new_card]
   claim before save_new_card(_, _) { Roster.name_for returned _ }
 
-  catch_up()
-  name = @all.name_for(none, typed)
-  save_new_card(@all.next_id(:friend, page.uuid()), Card { name, ruler: KeptRuler.of(sent) })
+  refresh_everyone()
+  name = @roster.name_for(none, typed)
+  save_new_card(@roster.next_id(:friend, page.uuid()), Card { name, ruler: KeptRuler.of(sent) })
 }
 
 pub fn replace_friend(id: Str, typed: Str, sent: Pacing) fails Refusal {
   claim before Storage.set(_, key, _) { key == id and Roster.name_for returned _ }
 
-  catch_up()
-  if @all.find(id) is none { fail Refusal.gone }
-  save_card(id, Card { name: @all.name_for(id, typed), ruler: KeptRuler.of(sent) })
+  refresh_everyone()
+  if @roster.find(id) is none { fail Refusal.gone }
+  save_card(id, Card { name: @roster.name_for(id, typed), ruler: KeptRuler.of(sent) })
 }
 
 pub fn remove(id: Str) fails Refusal {
   claim before Storage.set(_, key, _) { keys_of(id).has(key) and Roster.can_remove returned true }
 
-  catch_up()
-  if not @all.can_remove(id) { fail Refusal.last_player }
+  refresh_everyone()
+  if not @roster.can_remove(id) { fail Refusal.last_player }
 
   // The card goes last, or another tab would find answers with no name for a moment.
   for key in keys_of(id) {
     if not Storage.set(:local, key, none) { fail Refusal.unsaved }
   }
 
-  catch_up()
+  refresh_everyone()
 }
 
 // Leaves any card that's already there as it is.
@@ -226,5 +226,5 @@ fn save_card(id: Str, card: Card) fails Refusal {
   claim before Storage.set(_, key, _) { key == id }
 
   if not Storage.set(:local, id, json.encode(card)) { fail Refusal.unsaved }
-  catch_up()
+  refresh_everyone()
 }

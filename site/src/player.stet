@@ -18,7 +18,7 @@ pub var id = @saved_turn.map(turn => id_in(turn)) else earliest_id()
 pub var is_turn_unsaved = false
 
 // This is none once another tab has removed the player.
-pub live person = people.all.players().first_where(it => it.id == @id)
+pub live person = people.roster.players().first_where(it => it.id == @id)
 
 // The name outlasts a removal, so that the page can say who has gone.
 pub var name: Text = unknown_name
@@ -40,7 +40,7 @@ task follow_name {
 // Back and Forward can wake a page as it was left, without loading it again.
 task follow_turn {
   if @saved_turn is none { _ = save_turn() }
-  window.on_pageshow(_ => catch_up_on_turn())
+  window.on_pageshow(_ => take_saved_turn())
 }
 
 fn id_in(turn: Str) -> Text { turn.cut_last(' ').0 }
@@ -52,11 +52,11 @@ pub fn save_turn() -> Bool {
   true
 }
 
-fn catch_up_on_turn() {
+fn take_saved_turn() {
   turn = Storage.get(:session, "turn") else return
   if turn == @saved_turn { return }
 
-  people.catch_up()
+  people.refresh_everyone()
   people.withdraw_offer()
   @id = id_in(turn)
   @name = @person?.name() else unknown_name
@@ -65,11 +65,11 @@ fn catch_up_on_turn() {
 }
 
 fn earliest_id() -> Text {
-  people.all.players().first()?.id else panic("there's always a player")
+  people.roster.players().first()?.id else panic("there's always a player")
 }
 
 pub fn give_turn(id: Str) {
-  people.catch_up()
+  people.refresh_everyone()
   if id == @id { return }
 
   people.withdraw_offer()

@@ -46,7 +46,7 @@ view TurnChooser() {
       </span>
       <Icon name={icons.chevron_down}/>
     }
-    for person in people.all.players() {
+    for person in people.roster.players() {
       <menus.RadioItem checked={person.id == player.id} on.click={player.give_turn(person.id)}>
         <span class="option">{person.name()}</span>
       </menus.RadioItem>
@@ -118,17 +118,15 @@ view RemovalDialog(on.close) {
         <h2>"Remove someone"</h2>
         <button on.click={on.close()}>"Close"</button>
       </header>
-      <p class="caption">
-        "This browser holds {people.all.people.size} of at most {most_people} people."
-      </p>
+      <p class="caption">"This browser holds {people.all.size} of at most {most_people} people."</p>
       if @refusal is some(refusal) { <p class="danger" role="alert">{refusal}</p> }
       <ul class="list">
-        for person in people.all.people {
+        for person in people.all {
           <li>
-            <div class="person">{person.name()} <small>{standing_of(person)}</small></div>
+            <div class="person">{person.name()} <small>{note_on(person)}</small></div>
             <button
               aria-label="Remove {person.name()}"
-              disabled={not people.all.can_remove(person.id)}
+              disabled={not people.roster.can_remove(person.id)}
               on.click={ask_to_remove(person)}
             >
               "Remove"
@@ -140,7 +138,7 @@ view RemovalDialog(on.close) {
   </dialog.Dialog>
 }
 
-fn standing_of(person: Person) -> Text {
-  if not people.all.can_remove(person.id) { return wording.refusal(:last_player) }
+fn note_on(person: Person) -> Text {
+  if not people.roster.can_remove(person.id) { return wording.refusal(:last_player) }
   if person.role == :player { "Player" } else { "Kept friend" }
 }
