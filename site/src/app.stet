@@ -2,6 +2,7 @@ import widgets/dialog
 import widgets/shortcuts { Command }
 import widgets/tabs
 import widgets/toasts
+import ./answer_store
 import ./compare { Compare, Invitation }
 import ./creature { Creature }
 import ./history { History }
@@ -127,8 +128,10 @@ view Page() {
 }
 
 view StorageWarnings() {
-  if not people.with_unsaved_changes.is_empty() {
-    names = wording.series(people.with_unsaved_changes.map(it => it.card.name))
+  live unsaved = people.all.filter(it => answer_store.has_unsaved(it.id))
+
+  if not @unsaved.is_empty() {
+    names = wording.series(@unsaved.map(it => it.card.name))
     <p class="alert warning" role="alert">
       "The latest changes for {names} couldn't be saved in this browser. "
       "They'll be lost if you close or reload this tab."

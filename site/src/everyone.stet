@@ -1,4 +1,5 @@
 // Everyone's ruler, for the line-up. Other players' are only worked out while Friend is open.
+import ./answer_store
 import ./fit { Fit }
 import ./line_up { Member }
 import ./pacing { Pacing }
@@ -17,14 +18,14 @@ var worked = Map<Text, Worked>()
 
 live others = people.all.filter(it => it.id != player.id)
 
-pub live answers_texts = @others.map(it => (it.id, people.answers_text(it.id)))
+pub live answers_texts = @others.map(it => (it.id, answer_store.current_text(it.id)))
 pub live waiting = @others.filter(it => it.role == :player and current_work(it.id) is none)
 pub live members = people.all.filter_map(it => member_for(it))
 pub live damaged = @others.filter(it => it.is_damaged() or current_work(it.id)?.has_damage == true)
 
 fn current_work(id: Str) -> Worked? {
   work = try @worked.get(id)
-  if work.text == people.answers_text(id) { work } else { none }
+  if work.text == answer_store.current_text(id) { work } else { none }
 }
 
 fn member_for(person: Person) -> Member? {
@@ -51,7 +52,7 @@ pub fn work_out_rulers() {
 
   var done = 0
   while @waiting.first() is some(person) {
-    text = people.answers_text(person.id)
+    text = answer_store.current_text(person.id)
     own = saved.read_or_new(text)
     @worked[person.id] = Worked {
       text,

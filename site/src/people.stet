@@ -6,29 +6,21 @@ import browser
 import json
 import page
 import storage
+import ./answer_store
 import ./answers { Answer }
 import ./cards { Card, KeptRuler }
 import ./fit { Fit, answers_in }
 import ./offer { Offer }
 import ./pacing { Pacing }
-import ./roster { Refusal, Roster, answers_key, first_id, ids_among, keys_of, old_copies }
+import ./roster { Refusal, Roster, answers_key, first_id, ids_among, keys_of }
 import ./saved { Saved }
-
-// A player's answers that this tab couldn't save, and the stored text that they're to replace.
-data Unsaved { text: Text, over: Text? }
 
 pub var roster = read_roster()
 pub live all = @roster.people
 
-// These are by id, and stay as text until they're needed.
-var stored = read_answers(@roster)
-var unsaved = Map<Text, Unsaved>()
-
 pub var offer: Offer? = none
 
 live other_tabs = storage.watch("", on.outside_change: refresh_everyone())
-
-pub live with_unsaved_changes = @roster.players().filter(player => @unsaved.has(player.id))
 
 // A tab that hears late of a change and its undoing finds the text that it left. `storage.watch`
 // doesn't say whose answers changed, so the offer needs the browser's own event.
@@ -45,14 +37,9 @@ fn read_roster() -> Roster {
   Roster.of(ids_among(Storage.keys(:local)).map(id => (copy id, Storage.get(:local, id))))
 }
 
-fn read_answers(everyone: Roster) -> Map<Text, Text?> {
-  Map.of(everyone.players(), player => (player.id, Storage.get(:local, answers_key(player.id))))
-}
-
 pub fn refresh_everyone() {
   @roster = read_roster()
-  @stored = read_answers(@roster)
-  @unsaved.retain((id, _) => @stored.has(id))
+  answer_store.reread_all()
   check_offer()
 }
 
@@ -61,20 +48,16 @@ fn refresh_player(id: Str) -> Bool {
   @roster = read_roster()
   if @roster.find(id) is none { return false }
 
-  @stored[id] = Storage.get(:local, answers_key(id))
+  answer_store.reread(id)
   check_offer()
   true
 }
 
 fn check_offer() {
-  if edit @offer is some(it) { it.notice(@stored.get(it.id) else none) }
+  if edit @offer is some(it) { it.notice(answer_store.stored_text(it.id)) }
 }
 
 pub fn withdraw_offer() { @offer = none }
-
-pub fn answers_text(id: Str) -> Text? {
-  if @unsaved.get(id) is some(it) { it.text } else { try @stored.get(id) }
-}
 
 // `shown` is the fit that this tab was showing, which saves working it out again.
 pub fn add_answer(id: Str, answer: Answer, shown: Fit) {
@@ -83,7 +66,7 @@ pub fn add_answer(id: Str, answer: Answer, shown: Fit) {
   // What's offered back is this player's, and is all that was just saved but for this one answer.
   claim before Offer.open(whose, _, kept) {
     whose == id
-      and last save_answers(_, given) returned _
+      and last answer_store.save(_, given) returned _
       and given.answers == kept.answers + [answer]
       and given.damaged == kept.damaged
   }
@@ -96,32 +79,29 @@ pub fn add_answer(id: Str, answer: Answer, shown: Fit) {
 
   if not refresh_player(id) { return }
 
-  earlier = saved.read_or_new(answers_text(id))
-  var answers = copy earlier
-  answers.add(answer)
-  save_answers(id, answers)
+  earlier = answer_store.add(id, answer)
 
   // A tab that was asleep has shown a fit of other answers.
   is_current = shown.entries.map(entry => entry.answer) == earlier.answers
   fit = if is_current { shown } else { Fit.of(earlier.answers) }
   @offer = if fit.verdict_on(answer) == :fits {
-    Offer.open(id, @stored[id], earlier)
+    Offer.open(id, answer_store.stored_text(id), earlier)
   } else {
-    Offer.closed(id, @stored[id], :contradiction)
+    Offer.closed(id, answer_store.stored_text(id), :contradiction)
   }
 }
 
 // Gives false if there was nothing to take back.
 pub fn take_back(id: Str) -> Bool {
   claim before Storage.set(_, key, _) { key == answers_key(id) }
-  claim never uses Storage.set except [save_answers]
-  claim before save_answers(_, kept) { last Offer.earlier_for(id: id) returned some(kept) }
+  claim never uses Storage.set except [answer_store.save]
+  claim before answer_store.save(_, kept) { last Offer.earlier_for(id: id) returned some(kept) }
 
   if not refresh_player(id) { return false }
-  earlier = @offer?.earlier_for(id, @stored[id]) else return false
+  earlier = @offer?.earlier_for(id, answer_store.stored_text(id)) else return false
 
-  save_answers(id, earlier)
-  @offer = Offer.closed(id, @stored[id], :used)
+  answer_store.save(id, earlier)
+  @offer = Offer.closed(id, answer_store.stored_text(id), :used)
   true
 }
 
@@ -132,30 +112,12 @@ pub fn start_over(id: Str) {
   player = @roster.find(id) else return
 
   withdraw_offer()
-  _ = @unsaved.swap_remove(id)
-  save_answers(id, Saved())
-  for key in old_copies(id) { _ = Storage.set(:local, key, none) }
+  answer_store.erase(id)
   if player.is_damaged() {
     _ = Storage.set(:local, id, json.encode(Card { name: player.name() }))
   }
 
   refresh_everyone()
-}
-
-// A tab that has fallen behind doesn't write over what another has saved since.
-fn save_answers(id: Str, answers: Saved) {
-  text = json.encode(answers)
-  newest = Storage.get(:local, answers_key(id))
-  over = if @unsaved.get(id) is some(it) { it.over } else { newest }
-  if over == newest and Storage.set(:local, answers_key(id), text) {
-    @stored[id] = text
-    _ = @unsaved.swap_remove(id)
-  } else if saved.read_or_new(newest) == answers {
-    // Taking back the only unsaved answer leaves nothing to save.
-    _ = @unsaved.swap_remove(id)
-  } else {
-    @unsaved[id] = Unsaved { text, over }
-  }
 }
 
 // Gives the new player's id.

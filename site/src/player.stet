@@ -1,6 +1,7 @@
 // Whose turn it is in this tab, and what follows from their answers.
 import browser
 import page
+import ./answer_store
 import ./fit { Fit }
 import ./people
 import ./questions { Choice, next_question }
@@ -23,7 +24,7 @@ pub live person = people.roster.players().first_where(it => it.id == @id)
 // The name outlasts a removal, so that the page can say who has gone.
 pub var name: Text = unknown_name
 
-live answers_text = people.answers_text(@id)
+live answers_text = answer_store.current_text(@id)
 live own = saved.read_or_new(@answers_text)
 
 pub live fitted = Fit.of(@own.answers)

@@ -51,6 +51,10 @@ pub fn ids_among(keys: [Text]) -> List<Text> {
   ids.keys().sorted_by(id => number_of(id))
 }
 
+pub fn player_ids_among(keys: [Text]) -> List<Text> {
+  ids_among(keys).filter(id => role_of(id) == :player)
+}
+
 fn role_of(id: Str) -> Role? {
   if id.starts_with("player/") {
     :player
