@@ -12,6 +12,7 @@ import ./people
 import ./player
 import ./questions { Choice }
 import ./results { Results }
+import ./taking_back
 import ./turn_bar { TurnBar }
 import ./wording
 
@@ -27,7 +28,7 @@ claim never uses Storage.set except [
   people.replace_friend,
   people.remove,
   player.save_turn,
-  people.changed_key,  // This only reads, but any use of a StorageEvent counts as a write.
+  taking_back.changed_key,  // This only reads, but any use of a StorageEvent counts as a write.
 ]
 
 claim before Storage.set_if_unchanged(_, _, _, _) { false }

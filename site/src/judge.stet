@@ -3,11 +3,11 @@ import icons { Icon }
 import widgets/shortcuts
 import ./answers { Pair }
 import ./creature { Creature }
-import ./people
 import ./player { answers_in_round }
 import ./questions { Choice }
 import ./stages { ticks_per_stage }
 import ./steaming_ruler { SteamingRuler }
+import ./taking_back
 import ./wording
 
 pub view Judge(on.choose: Choice, on.take_back) {
@@ -67,7 +67,7 @@ view PairButton(pair: Pair, number: Int, keys: shortcuts.Keys, on.pick) {
 }
 
 view TakeBack(on.take_back) {
-  live obstacle: Text? = match people.offer?.status {
+  live obstacle: Text? = match taking_back.offer?.status {
     some(:open(_)) => none
     some(:contradiction) => "A contradiction can't be taken back."
     some(:used) => "Only one answer can be taken back."
@@ -92,7 +92,7 @@ view TakeBack(on.take_back) {
 
 view Feedback() {
   <p class="feedback" role="status">
-    if people.offer?.status is some(:used) {
+    if taking_back.offer?.status is some(:used) {
       <strong>"Answer {player.answer_count + 1} was taken back."</strong>
     } else if player.fitted.entries.last() is some(entry) and entry.verdict != :fits {
       <strong>

@@ -2,7 +2,6 @@
 //
 // A slot's key is fixed and these come and go, so they're kept with Storage. Each change reads what
 // it needs afresh, since a tab that was asleep has missed what the others saved.
-import browser
 import json
 import page
 import storage
@@ -14,24 +13,12 @@ import ./offer { Offer }
 import ./pacing { Pacing }
 import ./roster { Refusal, Roster, answers_key, first_id, ids_among, keys_of }
 import ./saved { Saved }
+import ./taking_back
 
 pub var roster = read_roster()
 pub live all = @roster.people
 
-pub var offer: Offer? = none
-
 live other_tabs = storage.watch("", on.outside_change: refresh_everyone())
-
-// A tab that hears late of a change and its undoing finds the text that it left. `storage.watch`
-// doesn't say whose answers changed, so the offer needs the browser's own event.
-task hear_of_undone_changes {
-  window.on_storage(event => {
-    key = changed_key(event)
-    if edit @offer is some(it) and key == answers_key(it.id) { it.overtake() }
-  })
-}
-
-pub fn changed_key(event: StorageEvent) -> Text? { event.key }
 
 fn read_roster() -> Roster {
   Roster.of(ids_among(Storage.keys(:local)).map(id => (copy id, Storage.get(:local, id))))
@@ -40,7 +27,7 @@ fn read_roster() -> Roster {
 pub fn refresh_everyone() {
   @roster = read_roster()
   answer_store.reread_all()
-  check_offer()
+  taking_back.hear(:answers_reread)
 }
 
 // Reads nobody else's answers, so that they can't slow judging. Gives false if the player has gone.
@@ -49,15 +36,9 @@ fn refresh_player(id: Str) -> Bool {
   if @roster.find(id) is none { return false }
 
   answer_store.reread(id)
-  check_offer()
+  taking_back.hear(:answers_reread)
   true
 }
-
-fn check_offer() {
-  if edit @offer is some(it) { it.notice(answer_store.stored_text(it.id)) }
-}
-
-pub fn withdraw_offer() { @offer = none }
 
 // `shown` is the fit that this tab was showing, which saves working it out again.
 pub fn add_answer(id: Str, answer: Answer, shown: Fit) {
@@ -84,11 +65,7 @@ pub fn add_answer(id: Str, answer: Answer, shown: Fit) {
   // A tab that was asleep has shown a fit of other answers.
   is_current = shown.entries.map(entry => entry.answer) == earlier.answers
   fit = if is_current { shown } else { Fit.of(earlier.answers) }
-  @offer = if fit.verdict_on(answer) == :fits {
-    Offer.open(id, answer_store.stored_text(id), earlier)
-  } else {
-    Offer.closed(id, answer_store.stored_text(id), :contradiction)
-  }
+  taking_back.make_offer(id, earlier, fit.verdict_on(answer))
 }
 
 // Gives false if there was nothing to take back.
@@ -97,12 +74,7 @@ pub fn take_back(id: Str) -> Bool {
   claim never uses Storage.set except [answer_store.save]
   claim before answer_store.save(_, kept) { last Offer.earlier_for(id: id) returned some(kept) }
 
-  if not refresh_player(id) { return false }
-  earlier = @offer?.earlier_for(id, answer_store.stored_text(id)) else return false
-
-  answer_store.save(id, earlier)
-  @offer = Offer.closed(id, answer_store.stored_text(id), :used)
-  true
+  refresh_player(id) and taking_back.use_offer(id)
 }
 
 pub fn start_over(id: Str) {
@@ -111,7 +83,7 @@ pub fn start_over(id: Str) {
   refresh_everyone()
   player = @roster.find(id) else return
 
-  withdraw_offer()
+  taking_back.hear(:started_over)
   answer_store.erase(id)
   if player.is_damaged() {
     _ = Storage.set(:local, id, json.encode(Card { name: player.name() }))

@@ -6,6 +6,7 @@ import ./fit { Fit }
 import ./people
 import ./questions { Choice, next_question }
 import ./saved
+import ./taking_back
 
 pub const answers_in_round = 30
 
@@ -58,7 +59,7 @@ fn take_saved_turn() {
   if turn == @saved_turn { return }
 
   people.refresh_everyone()
-  people.withdraw_offer()
+  taking_back.hear(:turn_changed)
   @id = id_in(turn)
   @name = @person?.name() else unknown_name
   @saved_turn = turn
@@ -73,7 +74,7 @@ pub fn give_turn(id: Str) {
   people.refresh_everyone()
   if id == @id { return }
 
-  people.withdraw_offer()
+  taking_back.hear(:turn_changed)
   @id = id
   @is_turn_unsaved = not save_turn()
 }
