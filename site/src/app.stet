@@ -3,6 +3,7 @@ import widgets/shortcuts { Command }
 import widgets/tabs
 import widgets/toasts
 import ./answer_store
+import ./answering
 import ./compare { Compare, Invitation }
 import ./creature { Creature }
 import ./history { History }
@@ -16,12 +17,12 @@ import ./taking_back
 import ./turn_bar { TurnBar }
 import ./wording
 
-// On every screen, these are the only ways in which what's saved can change. people.stet says which
-// keys each of them may touch.
+// On every screen, these are the only ways in which what's saved can change. Claims on each of them
+// say which keys it may touch.
 claim never uses Storage.set except [
-  people.add_answer,
-  people.take_back,
-  people.start_over,
+  answering.add_answer,
+  answering.take_back,
+  answering.start_over,
   people.add_player,
   people.rename,
   people.keep_friend,
@@ -32,12 +33,12 @@ claim never uses Storage.set except [
 ]
 
 claim before Storage.set_if_unchanged(_, _, _, _) { false }
-claim before people.start_over(_) { dialog.confirm returned true }
+claim before answering.start_over(_) { dialog.confirm returned true }
 claim before people.replace_friend(_, _, _) { dialog.confirm returned true }
 claim before people.remove(_) { dialog.confirm returned true }
 
 // Only answering makes an offer to take back, and `add_answer` claims that the answer fits.
-claim never uses Offer.open except [people.add_answer]
+claim never uses Offer.open except [answering.add_answer]
 
 // This is the usual limit on a system's double click, and the one that Stet's own controls use.
 const double_click_time = 500ms
@@ -77,7 +78,7 @@ action choose(choice: Choice) {
 
 // The question that comes back has been seen, so it can be answered without the pause.
 fn take_back() {
-  if people.take_back(player.id) { choose.stop() }
+  if answering.take_back(player.id) { choose.stop() }
 }
 
 fn press_key(event: KeyEvent) {

@@ -2,10 +2,10 @@
 import fields
 import extra/data_table
 import widgets/dialog
+import ./answering
 import ./answers { Pair }
 import ./creature { Creature }
 import ./fit { Entry }
-import ./people
 import ./player
 import ./stages { ticks_per_stage }
 import ./wording
@@ -28,7 +28,7 @@ action ask_to_start_over() {
   title = "Start over as {player.name}?"
   detail = "All of {player.name}'s answers will be erased from this browser, and nobody else's."
   if await dialog.confirm(title, detail: detail, accept: "Erase", is_destructive: true) {
-    people.start_over(id)
+    answering.start_over(id)
   }
 }
 

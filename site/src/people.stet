@@ -1,4 +1,4 @@
-// Everyone who is saved in this browser, and each change that's made to them.
+// Who is saved in this browser, and each change that's made to the roster.
 //
 // A slot's key is fixed and these come and go, so they're kept with Storage. Each change reads what
 // it needs afresh, since a tab that was asleep has missed what the others saved.
@@ -6,13 +6,9 @@ import json
 import page
 import storage
 import ./answer_store
-import ./answers { Answer }
 import ./cards { Card, KeptRuler }
-import ./fit { Fit, answers_in }
-import ./offer { Offer }
 import ./pacing { Pacing }
-import ./roster { Refusal, Roster, answers_key, first_id, ids_among, keys_of }
-import ./saved { Saved }
+import ./roster { Refusal, Roster, first_id, ids_among, keys_of }
 import ./taking_back
 
 pub var roster = read_roster()
@@ -24,6 +20,7 @@ fn read_roster() -> Roster {
   Roster.of(ids_among(Storage.keys(:local)).map(id => (copy id, Storage.get(:local, id))))
 }
 
+// Brings this tab up to date with storage.
 pub fn refresh_everyone() {
   @roster = read_roster()
   answer_store.reread_all()
@@ -31,65 +28,13 @@ pub fn refresh_everyone() {
 }
 
 // Reads nobody else's answers, so that they can't slow judging. Gives false if the player has gone.
-fn refresh_player(id: Str) -> Bool {
+pub fn refresh_player(id: Str) -> Bool {
   @roster = read_roster()
   if @roster.find(id) is none { return false }
 
   answer_store.reread(id)
   taking_back.hear(:answers_reread)
   true
-}
-
-// `shown` is the fit that this tab was showing, which saves working it out again.
-pub fn add_answer(id: Str, answer: Answer, shown: Fit) {
-  claim before Storage.set(_, key, _) { key == answers_key(id) and Saved.add called }
-
-  // What's offered back is this player's, and is all that was just saved but for this one answer.
-  claim before Offer.open(whose, _, kept) {
-    whose == id
-      and last answer_store.save(_, given) returned _
-      and given.answers == kept.answers + [answer]
-      and given.damaged == kept.damaged
-  }
-
-  // It's only offered back if it fits, when judged against just the answers that it was added to.
-  claim before Offer.open(_, _, kept) {
-    last Fit.verdict_on(judged, answer) returned :fits
-      and answers_in(judged.entries) == kept.answers
-  }
-
-  if not refresh_player(id) { return }
-
-  earlier = answer_store.add(id, answer)
-
-  // A tab that was asleep has shown a fit of other answers.
-  is_current = shown.entries.map(entry => entry.answer) == earlier.answers
-  fit = if is_current { shown } else { Fit.of(earlier.answers) }
-  taking_back.make_offer(id, earlier, fit.verdict_on(answer))
-}
-
-// Gives false if there was nothing to take back.
-pub fn take_back(id: Str) -> Bool {
-  claim before Storage.set(_, key, _) { key == answers_key(id) }
-  claim never uses Storage.set except [answer_store.save]
-  claim before answer_store.save(_, kept) { last Offer.earlier_for(id: id) returned some(kept) }
-
-  refresh_player(id) and taking_back.use_offer(id)
-}
-
-pub fn start_over(id: Str) {
-  claim before Storage.set(_, key, _) { keys_of(id).has(key) }
-
-  refresh_everyone()
-  player = @roster.find(id) else return
-
-  taking_back.hear(:started_over)
-  answer_store.erase(id)
-  if player.is_damaged() {
-    _ = Storage.set(:local, id, json.encode(Card { name: player.name() }))
-  }
-
-  refresh_everyone()
 }
 
 // Gives the new player's id.
@@ -146,6 +91,13 @@ pub fn remove(id: Str) fails Refusal {
   }
 
   refresh_everyone()
+}
+
+// Saves a player's name afresh, without the damaged text that was kept beside it.
+pub fn erase_damaged_card(id: Str) {
+  if @roster.find(id) is some(player) and player.is_damaged() {
+    _ = Storage.set(:local, id, json.encode(Card { name: player.name() }))
+  }
 }
 
 // Leaves any card that's already there as it is.

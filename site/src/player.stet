@@ -2,6 +2,7 @@
 import browser
 import page
 import ./answer_store
+import ./answering
 import ./fit { Fit }
 import ./people
 import ./questions { Choice, next_question }
@@ -81,4 +82,4 @@ pub fn give_turn(id: Str) {
 
 pub fn give_turn_to_earliest() { give_turn(earliest_id()) }
 
-pub fn choose(choice: Choice) { people.add_answer(@id, @question.answer(choice), @fitted) }
+pub fn choose(choice: Choice) { answering.add_answer(@id, @question.answer(choice), @fitted) }
