@@ -1,10 +1,10 @@
 // What's saved of a person, apart from their answers, and how it's read back.
 import json { Json }
-import unicode
+import ./names
 import ./pacing { Pacing }
 import ./ruler { full_length }
 import ./saved
-import ./sharing { longest_name }
+import ./sharing
 
 // A kept friend's two lists, written as they are in a link.
 pub data KeptRuler { marks: Text, margins: Text }
@@ -26,17 +26,13 @@ pub fn KeptRuler.of(pacing: Pacing) -> KeptRuler {
 
 pub fn KeptRuler.pacing(self, name: Str) -> Pacing? { sharing.read_pacing(name, @marks, @margins) }
 
-pub fn is_name(text: Str) -> Bool {
-  unicode.trim(text) == text and 1 <= text.char_count() <= longest_name
-}
-
 // A name that can't be rescued is left empty.
 pub fn read(text: Str) -> Card {
   // A text is either understood or kept whole.
   claim json.means_strictly(json.unmarked(text), result) or result.damaged == [text]
 
   card = json.decode_strict<Card>(text) catch _ { return rescued_from(text) }
-  if is_name(card.name) { card } else { rescued_from(text) }
+  if names.could_have_been_saved(card.name) { card } else { rescued_from(text) }
 }
 
 fn rescued_from(text: Str) -> Card {
@@ -49,7 +45,7 @@ fn name_within(text: Str) -> Text? {
   rest = try text.cut_text(`"name":`).1
   for at, byte in rest.bytes {
     if byte == '"' and json.try_decode<Text>(rest[..at + 1]) is some(name) {
-      return if is_name(name) { name } else { none }
+      return if names.could_have_been_saved(name) { name } else { none }
     }
   }
 

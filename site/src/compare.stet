@@ -6,10 +6,10 @@ import widgets/toasts
 import ./creature { Creature }
 import ./everyone
 import ./line_up { Member }
+import ./names { first_name }
 import ./pacing { Pacing }
 import ./people
 import ./player
-import ./roster { first_name }
 import ./sharing
 import ./theater { Theater }
 import ./two_rulers { TwoRulers }
@@ -250,7 +250,7 @@ view Portrait(pacing: Pacing) {
 
 view SendRuler() {
   var page_address = "{window.origin}{router.url}"
-  live name = if player.name == first_name { "" } else { player.name }
+  live name = names.for_link(player.name)
   live link = sharing.link_to(@yours, @name, @page_address)
 
   action copy_link() {

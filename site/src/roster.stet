@@ -6,19 +6,13 @@ import unicode
 import ./cards { Card }
 import ./names { is_blank_name, is_same_name }
 import ./pacing { Pacing }
-import ./sharing { longest_name }
+import ./roles { Role }
 
 pub const most_people = 24
 
 // A person's id is the key of their card, as in "player/2/TOKEN". The number gives the order in
 // which they came, and the token keeps a newcomer from being taken for someone who was removed.
 pub const first_id = "player/1"
-pub const first_name = "Player 1"
-
-pub table Role | label: Str {
-  player       | "Player"
-  friend       | "Friend"
-}
 
 // The first player's answers are where they were before there were players.
 pub fn answers_key(id: Str) -> Text {
@@ -78,8 +72,7 @@ pub fn Person.is_damaged(self) -> Bool {
 }
 
 pub type Refusal =
-  | blank
-  | too_long
+  | bad_name(names.Flaw)
   | taken(by: Text, role: Role)
   | full
   | last_player
@@ -96,7 +89,7 @@ pub type Roster { pub readonly people: List<Person> }
   }
 
 // Takes each id with the text of its card. Someone whose name is blank, or an earlier person's,
-// gets one like "Player 1".
+// goes by a stand-in.
 pub fn Roster.of(texts: [(Text, Text?)]) -> Roster {
   found = texts.map(((id, text)) => Person {
     id,
@@ -108,7 +101,7 @@ pub fn Roster.of(texts: [(Text, Text?)]) -> Roster {
   for person in found {
     var named = copy person, number = Int(number_of(person.id))
     while is_blank_name(named.name()) or has_name(people, named.name()) {
-      stand_in = "{person.role.label} {number}"
+      stand_in = names.stand_in(person.role, number)
       if not has_name(found, stand_in) { named.card.name = stand_in }
       number += 1
     }
@@ -146,9 +139,7 @@ pub fn Roster.name_for(self, id: Str?, typed: Str) -> Text fails Refusal {
       and every other in @people { other.id == id or not is_same_name(other.name(), trimmed) })
   claim if succeeds { result == trimmed }
 
-  name = unicode.trim(typed)
-  if is_blank_name(name) { fail Refusal.blank }
-  if name.char_count() > longest_name { fail Refusal.too_long }
+  name = names.from_typed(typed) catch flaw { fail Refusal.bad_name(flaw) }
   if @people.first_where(it => it.id != id and is_same_name(it.name(), name)) is some(other) {
     fail Refusal.taken(other.name(), other.role)
   }

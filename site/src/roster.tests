@@ -32,15 +32,15 @@ test "someone whose name is lost or taken gets one that's nobody else's" {
   ])
   expect names_in(roster) == ["Player 2", "player 1", "Player 3", "Friend 4"]
   expect roster.people.map(person => person.is_damaged()) == [false, false, false, true]
-  expect names_in(Roster.of([(first_id, none)])) == [first_name]
+  expect names_in(Roster.of([(first_id, none)])) == [names.first_name]
 }
 
 test "a name is trimmed, has 1 to 30 characters, and differs from the others by more than case" {
   roster = players(["Émile", "Bo"])
   expect roster.name_for(none, "\u{3000}Aki ") == "Aki"
   expect roster.name_for(none, " {"狸".repeat(30)} ") == "狸".repeat(30)
-  expect roster.name_for(none, each("", "   ")) fails Refusal.blank
-  expect roster.name_for(none, "x".repeat(31)) fails Refusal.too_long
+  expect roster.name_for(none, each("", "   ")) fails Refusal.bad_name(:blank)
+  expect roster.name_for(none, "x".repeat(31)) fails Refusal.bad_name(:too_long)
   expect roster.name_for(none, " bo ") fails Refusal.taken("Bo", :player)
   expect roster.name_for("player/2/x", "e\u{301}MILE") fails Refusal.taken("Émile", :player)
   expect roster.name_for("player/2/x", "BO") == "BO"
@@ -89,7 +89,7 @@ test "a name that's typed or sent is blank just when nothing of it shows" (piece
   name = written(pieces)
   sender = read_link(link_to(Pacing.original(), name, "/"))?.name
   if seen(pieces).is_empty() {
-    expect players([]).name_for(none, name) fails Refusal.blank
+    expect players([]).name_for(none, name) fails Refusal.bad_name(:blank)
     expect sender == "Your friend"
   } else {
     expect players([]).name_for(none, name) == name and sender == name

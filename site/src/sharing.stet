@@ -1,14 +1,11 @@
 // A ruler travels in a link, as its marks and its margins. The answers stay at home.
-import unicode
 import url
 import ./differences
 import ./fit { Fit }
-import ./names { is_blank_name }
+import ./names
 import ./pacing { Pacing }
 import ./ruler { Ruler, are_marks, full_length }
 import ./stages { last_stage }
-
-pub const longest_name = 30
 
 // What the key of a parameter is made of, including one that an app has added to a link.
 const key_bytes = ascii_set_where(c => c is 'a'..='z' | 'A'..='Z' | '0'..='9' | '_' | '-' | '.')
@@ -24,7 +21,7 @@ pub fn link_to(pacing: Pacing, name: Str, page_address: Str) -> Text {
 // Gives none for a link that's damaged, since a mended one would be nobody's ruler.
 pub fn read_link(link: Str) -> Pacing? {
   query = try link.trim().cut('#').0.cut('?').1
-  name = tidy_name(url.find_param(query, "name") else "")
+  name = names.from_link(url.find_param(query, "name") else "")
   read_pacing(name, try url.find_param(query, "marks"), try url.find_param(query, "margins"))
 }
 
@@ -130,14 +127,4 @@ proof fn words_split_again(words: [Text]) {
   claim words.join("-").parts('-') == words.map(word => word.bytes)
 
   if words.size > 1 { words_split_again(words[..words.size - 1]) }
-}
-
-fn tidy_name(name: Str) -> Text {
-  var tidy = ""
-  for char in unicode.trim(name).chars {
-    if tidy.char_count() == longest_name { break }
-    tidy.push_char(char)
-  }
-
-  if is_blank_name(tidy) { "Your friend" } else { tidy }
 }

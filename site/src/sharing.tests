@@ -10,7 +10,7 @@ test "a link gives back the ruler and the margins that went in" (answers: List<A
 
 test "no name and no address can damage a link" (name: Text, address: Text) {
   sent = Pacing { ..Pacing.tinker(), margins: List.filled_by(21, stage => stage) }
-  expect read_link(link_to(sent, name, address)) == Pacing { ..sent, name: tidy_name(name) }
+  expect read_link(link_to(sent, name, address)) == Pacing { ..sent, name: names.from_link(name) }
 }
 
 test "a margin that's wider than the ruler is sent as the whole ruler" {
@@ -61,7 +61,7 @@ test "whatever comes before a link, it gives its sender's name and ruler" (
   name: Text,
 ) {
   link = link_to(Pacing.original(), name, each("https://example.com/", ""))
-  sent = Pacing { ..Pacing.original(), name: tidy_name(name), tint: :friend }
+  sent = Pacing { ..Pacing.original(), name: names.from_link(name), tint: :friend }
   expect read_pasted(written(words) + link) == sent
 }
 

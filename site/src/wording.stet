@@ -1,7 +1,7 @@
 // How numbers, verdicts and refusals are put into words.
 import ./fit { Verdict }
+import ./names { longest_name }
 import ./roster { Refusal, most_people }
-import ./sharing { longest_name }
 import ./stages { Stage, Tick, ticks_per_stage }
 
 // Fewer stages in a row than this are spelled out.
@@ -23,8 +23,8 @@ pub fn verdict(verdict: Verdict) -> Text {
 
 pub fn refusal(refusal: Refusal) -> Text {
   match refusal {
-    :blank => "A name needs at least one character, besides spaces."
-    :too_long => "A name can have at most {longest_name} characters."
+    :bad_name(:blank) => "A name needs at least one character, besides spaces."
+    :bad_name(:too_long) => "A name can have at most {longest_name} characters."
     :taken(name, :player) => "There's already a player called {name}."
     :taken(name, :friend) => "There's already a kept friend called {name}."
     :full => "This browser already holds {most_people} people. Remove someone to make room."
