@@ -254,7 +254,7 @@ test "a pasted link replaces the friend, but a bad one doesn't" {
 
 test "a friend's ruler is still there after a look at the tinker's" {
   tab = open_with([over((0, 10), (10, 20))])
-  tab.visit(link_to(Pacing.original(), "Aki", "/"))
+  tab.visit(link_to(Pacing.original().named("Aki"), "/"))
   tab.click("Friend")
   tab.click("Compare with the tinker")
   tab.back()
@@ -276,7 +276,7 @@ type Detour = open_tinker | paste_link | visit_screen
 test "nothing that's been typed or opened under Friend is lost by going elsewhere" {
   set_time_limit(120s)
   tab = open_with([over((0, 10), (10, 20))])
-  tab.visit(link_to(Pacing.original(), "Aki", "/"))
+  tab.visit(link_to(Pacing.original().named("Aki"), "/"))
   tab.click("Friend")
   rename(tab, "Bo")
   match each(Detour.all) {
@@ -318,7 +318,7 @@ test "a link that was cut off in its name says that it's damaged" {
 
 test "wherever a link is cut off, the page says that it's damaged" {
   set_time_limit(120s)
-  link = link_to(Pacing.tinker(), "Aki & Bo", "/")
+  link = link_to(Pacing.tinker().named("Aki & Bo"), "/")
   tab = open_tab("/")
   expect tab.count(css(".alert")) == 0
   for size in "/?name=".size..link.size by 5 {
@@ -540,7 +540,7 @@ test "every screen and dialog fits a phone with 24 long names" {
   tab = open_crowded()
   tab.set_frame_rate(4)
   tab.resize(360, 800)
-  tab.visit(link_to(Pacing.tinker(), "M".repeat(30), "/"))
+  tab.visit(link_to(Pacing.tinker().named("M".repeat(30)), "/"))
   for control in ["Halfway", "Answers", "Judge", "Friend"] {
     tab.click(control)
     expect not tab.overflows_horizontally(css("html"))

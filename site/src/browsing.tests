@@ -202,7 +202,7 @@ pub fn compare(tab: BrowserTab, first: Str, second: Str) {
 }
 
 pub fn open_link(tab: BrowserTab, sent: Pacing) {
-  tab.visit(link_to(sent, sent.name, "/"))
+  tab.visit(link_to(sent, "/"))
   tab.click("Friend")
 }
 

@@ -5,7 +5,7 @@ import widgets/dialog
 import widgets/toasts
 import ./creature { Creature }
 import ./everyone
-import ./line_up { Member }
+import ./line_up { Member, Side }
 import ./names { first_name }
 import ./pacing { Pacing }
 import ./people
@@ -26,7 +26,6 @@ var name_to_keep = ""
 var chosen: (Text, Text)? = none
 
 live friend = sharing.read_link(router.url)
-live yours = Pacing.yours(player.fitted)
 live members = line_up.of(everyone.members, @friend)
 
 // The kept friends who have the link's very ruler, whatever their names.
@@ -95,10 +94,10 @@ pub view Compare(on.judge) {
     (one, other) = line_up.as_compared(first, second, player.id)
     <section class="plate verdict">
       <h2>{headline(one, other)}</h2>
-      <div class="portraits"><Portrait pacing={one}/> <Portrait pacing={other}/></div>
+      <div class="portraits"><Portrait pacing={one.pacing}/> <Portrait pacing={other.pacing}/></div>
     </section>
-    <TwoRulers upper={one} lower={other}/>
-    <Theater pacings={[one, other]}/>
+    <TwoRulers upper={one.pacing} lower={other.pacing}/>
+    <Theater pacings={[one.pacing, other.pacing]}/>
   }
   <div class="halves">
     if player.answer_count > 0 { <SendRuler/> }
@@ -213,25 +212,23 @@ view Chooser(label: Str, member: Member?, on.choose: Text) {
     <select value={member?.id else ""} on.change={on.choose(value)}>
       if member is none { <option value="">"Choose someone"</option> }
       for it in @members {
-        <option value={it.id}>
-          if it.source == :address { "{it.pacing.name} (link)" } else { {it.pacing.name} }
-        </option>
+        <option value={it.id}>{it.list_label()}</option>
       }
     </select>
   </label>
 }
 
-fn headline(one: Pacing, other: Pacing) -> Text {
-  match one.halfway_against(other) {
+fn headline(one: Side, other: Side) -> Text {
+  match one.pacing.halfway_against(other.pacing) {
     :sooner => sees_it_first(one)
     :later => sees_it_first(other)
-    :too_close if one.tint == :you or other.tint == :you => "Your halfways can't be told apart yet"
+    :too_close if one.has_turn or other.has_turn => "Your halfways can't be told apart yet"
     :too_close => "Their halfways can't be told apart yet"
   }
 }
 
-fn sees_it_first(pacing: Pacing) -> Text {
-  "{pacing.name} {if pacing.tint == :you { "see" } else { "sees" }} the kettle coming first"
+fn sees_it_first(side: Side) -> Text {
+  "{side.pacing.name} {if side.has_turn { "see" } else { "sees" }} the kettle coming first"
 }
 
 view Portrait(pacing: Pacing) {
@@ -251,7 +248,7 @@ view Portrait(pacing: Pacing) {
 view SendRuler() {
   var page_address = "{window.origin}{router.url}"
   live name = names.for_link(player.name)
-  live link = sharing.link_to(@yours, @name, @page_address)
+  live link = sharing.link_to(Pacing.yours(player.fitted).named(@name), @page_address)
 
   action copy_link() {
     skip if running
@@ -285,7 +282,7 @@ view ReceiveRuler() {
 
   // The last friend's ruler is only in the address, so Back has to lead to it.
   fn receive(sent: Pacing) {
-    router.push(sharing.query_for(sent, sent.name))
+    router.push(sharing.query_for(sent))
     @chosen = none
     @refused = none
     Window.scroll_to("choosers")

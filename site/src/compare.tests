@@ -52,7 +52,7 @@ test "someone else who is named You is told apart from the player whose turn it 
     expect tab.texts(css(labels)) == ["You", "You (player)"]
   }
 
-  open_link(tab, Pacing { ..cy(), name: "you" })
+  open_link(tab, cy().named("you"))
   expect compared(tab) == ["You: stage 17.4", "you (link): stage 10.0"]
 }
 
@@ -67,19 +67,19 @@ test "pasting a link chooses this player and that link, even if it's already in 
   tab = open_with_two_rulers()
   open_link(tab, each(cy(), di()))
   compare(tab, "Aki", "Bo")
-  tab.type("Their link", link_to(cy(), "Cy", "/"))
+  tab.type("Their link", link_to(cy(), "/"))
   tab.click("Compare")
   expect compared(tab) == ["You: stage 12.8", "Cy: stage 10.0"]
 }
 
 test "a link that's pasted after some words keeps its name, and is refused if it's cut short" {
   words = each("How about mine? ", "Mine: ", "#1 ruler, or is it?? ")
-  link = link_to(cy(), "Di", "https://example.com/")
+  link = link_to(even_di(), "https://example.com/")
   tab = open_tab("/")
   tab.click("Friend")
   paste(tab, words + link)
   expect lined_up(tab) == ["Di"] and tab.texts(css(".line-up .stage")) == ["Stage 10.0"]
-  expect tab.address() == link_to(cy(), "Di", "/")
+  expect tab.address() == link_to(even_di(), "/")
 
   paste(tab, words + link[..link.size - "-0".size])
   expect tab.texts(role(:alert)) == ["That isn't a whole link to a ruler."]
@@ -144,7 +144,7 @@ test "a link saves nothing until it's kept, and a kept friend is only replaced a
 fn keeping(tab: BrowserTab) -> List<Text> { tab.texts(css(".keep p")) }
 
 test "a ruler that's kept under another name is said to be, and can be kept again" {
-  (named, nameless) = (Pacing { ..cy(), name: "Di" }, Pacing { ..cy(), name: "" })
+  (named, nameless) = (even_di(), cy().named(""))
   tab = open_tab("/")
   open_link(tab, nameless)
   keep_as(tab, "Cy")
@@ -372,10 +372,10 @@ test "the name to keep a ruler under outlasts another screen, and follows the li
 }
 
 test "of two pasted links the last is read, and one with anything after its margins is refused" {
-  link = link_to(even_di(), "Di", "https://example.com/")
+  link = link_to(even_di(), "https://example.com/")
   tab = open_tab("/")
   tab.click("Friend")
-  paste(tab, "{link_to(Pacing.tinker(), "Bo", "https://example.com/")} {link}")
+  paste(tab, "{link_to(Pacing.tinker().named("Bo"), "https://example.com/")} {link}")
   expect line_up_stages(tab) == ["Di: Stage 10.0"] and tab.count(role(:alert)) == 0
   paste(tab, link + each(" what do you think?", "."))
   expect tab.texts(role(:alert)) == ["That isn't a whole link to a ruler."]

@@ -26,7 +26,7 @@ test "a ruler with no margins differs nowhere from itself" {
 
 test "friends who swap links find the same differences" (one: List<Answer>, other: List<Answer>) {
   (aki, bo) = (Pacing.yours(Fit.of(one)), Pacing.yours(Fit.of(other)))
-  from_aki = read_link(link_to(aki, "Aki", "/")) else panic("Aki's link is damaged")
-  from_bo = read_link(link_to(bo, "Bo", "/")) else panic("Bo's link is damaged")
+  from_aki = read_link(link_to(aki.named("Aki"), "/")) else panic("Aki's link is damaged")
+  from_bo = read_link(link_to(bo.named("Bo"), "/")) else panic("Bo's link is damaged")
   expect between(aki, from_bo) == between(bo, from_aki)
 }

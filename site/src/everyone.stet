@@ -40,11 +40,7 @@ fn member_for(person: Person) -> Member? {
     (work.pacing, work.answer_count)
   }
 
-  Member {
-    id: person.id,
-    source: :player(answer_count),
-    pacing: Pacing { ..pacing, name: person.name() },
-  }
+  Member { id: person.id, source: :player(answer_count), pacing: pacing.named(person.name()) }
 }
 
 pub fn work_out_rulers() {

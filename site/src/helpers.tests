@@ -23,7 +23,7 @@ pub fn di(margin: Int = 50) -> Pacing {
 }
 
 // Cy's even ruler, under another name.
-pub fn even_di() -> Pacing { Pacing { ..cy(), name: "Di" } }
+pub fn even_di() -> Pacing { cy().named("Di") }
 
 fn friend(name: Str, marks: [Int], margin: Int) -> Pacing {
   margins = List.filled_by(21, stage => if 0 < stage < 20 { margin } else { 0 })

@@ -49,14 +49,20 @@ pub fn find(members: [Member], id: Str, sent: Pacing?) -> Member? {
   })
 }
 
+// One of the two who are compared, under the name and the color that they have there.
+pub data Side { pacing: Pacing, has_turn: Bool }
+
 // The player whose turn it is is "You", and nobody else gets their color.
-pub fn as_compared(first: Member, second: Member, turn: Str) -> (Pacing, Pacing) {
-  claim (result.0.name == "You") == (first.id == turn)
-  claim (result.1.name == "You") == (second.id == turn)
+pub fn as_compared(first: Member, second: Member, turn: Str) -> (Side, Side) {
+  claim (result.0.pacing.name == "You") == (first.id == turn)
+  claim (result.1.pacing.name == "You") == (second.id == turn)
 
   var (one, other) = (first.beside(second, turn), second.beside(first, turn))
   if one.tint == other.tint { one.tint = :other_friend }
-  (one, other)
+  (
+    Side { pacing: one, has_turn: first.id == turn },
+    Side { pacing: other, has_turn: second.id == turn },
+  )
 }
 
 fn Member.beside(self, partner: Member, turn: Str) -> Pacing {
@@ -71,6 +77,11 @@ fn Member.beside(self, partner: Member, turn: Str) -> Pacing {
 fn Member.could_pass_for(self, other: Member) -> Bool {
   (@source == :address and is_same_name(@pacing.name, other.pacing.name))
     or is_same_name(@pacing.name, other.full_label())
+}
+
+// In a list of everyone, only the link can have someone else's name.
+pub fn Member.list_label(self) -> Text {
+  if @source == :address { @full_label() } else { @pacing.name }
 }
 
 fn Member.full_label(self) -> Text {

@@ -33,11 +33,17 @@ test "the ruler in the address is left out only if it's kept with its name, mark
   expect members.size == 2 and find(members, address_id, di())?.source == :address
 }
 
+fn pacings_compared(first: Member, second: Member, turn: Str) -> (Pacing, Pacing) {
+  (one, other) = as_compared(first, second, turn)
+  expect one.has_turn == (first.id == turn) and other.has_turn == (second.id == turn)
+  (one.pacing, other.pacing)
+}
+
 test "only the player whose turn it is is You, and two who are compared can be told apart" {
   (aki, link) = (member("Aki", :player(1)), Member { ..member("Aki", :address), id: address_id })
-  (one, other) = as_compared(link, aki, "Aki")
+  (one, other) = pacings_compared(link, aki, "Aki")
   expect (one.name, one.tint, other.name, other.tint) == ("Aki", :friend, "You", :you)
-  (left, right) = as_compared(aki, link, "Bo")
+  (left, right) = pacings_compared(aki, link, "Bo")
   expect (left.name, left.tint, right.name, right.tint)
     == ("Aki", :other_friend, "Aki (link)", :friend)
 }
@@ -73,7 +79,7 @@ test "whatever two people are called, their labels differ, and only the turn's i
       links = kinds.count(kind => kind == :link)
       if links == 2 or (links == 0 and is_same_name(first_name, second_name)) { continue }
 
-      (one, other) = as_compared(pair[0], pair[1], turn)
+      (one, other) = pacings_compared(pair[0], pair[1], turn)
       expect not is_same_name(one.name, other.name)
       for i, label in [one.name, other.name] {
         name = pair[i].pacing.name

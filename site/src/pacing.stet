@@ -28,6 +28,8 @@ pub fn Pacing.original() -> Pacing {
   }
 }
 
+pub fn Pacing.named(self, name: Str) -> Pacing { Pacing { ..self, name } }
+
 pub fn Pacing.uncertainty(self) -> Int { @margins.max() else 0 }
 
 // The earliest and the latest shape that could be halfway, given the uncertainty.

@@ -4,7 +4,7 @@ import ./browsing {
   add_player, answers_of, ask_to_remove, open_in_chromium, pick, saved_in, say_yes, switch_to,
   turn_in,
 }
-import ./helpers { cy }
+import ./helpers { cy, even_di }
 import ./sharing { link_to }
 
 with test_tabs
@@ -13,7 +13,7 @@ with test_tabs
 fn answer_and_open_link() -> BrowserTab {
   tab = open_in_chromium()
   pick(tab, 1)
-  tab.visit(link_to(cy(), "Di", "/"))
+  tab.visit(link_to(even_di(), "/"))
   tab
 }
 
@@ -75,7 +75,7 @@ test "a change of turn that can't be saved is warned of, and Back to its page do
   add_player(tab, "Bo")
   tab.set_storage_full(true)
   switch_to(tab, "Player 1")
-  tab.visit(link_to(cy(), "Di", "/"))
+  tab.visit(link_to(even_di(), "/"))
   tab.back()
   expect turn_in(tab) == "Player 1" and tab.has_text(role(:alert), "turn couldn't be saved")
   tab.set_storage_full(false)
@@ -108,7 +108,7 @@ test "wherever a tab goes in its history, the turn and each answer are the last 
         switch_to(tab, names[turn])
       }
       :open_link => {
-        tab.visit(link_to(cy(), "No. {count}", "/"))
+        tab.visit(link_to(cy().named("No. {count}"), "/"))
         (place, last_place) = (place + 1, place + 1)
       }
       :back if place > 0 => {

@@ -87,7 +87,7 @@ test "a name is taken just when it looks like someone's" (one: Pieces, other: Pi
 
 test "a name that's typed or sent is blank just when nothing of it shows" (pieces: Pieces) {
   name = written(pieces)
-  sender = read_link(link_to(Pacing.original(), name, "/"))?.name
+  sender = read_link(link_to(Pacing.original().named(name), "/"))?.name
   if seen(pieces).is_empty() {
     expect players([]).name_for(none, name) fails Refusal.bad_name(:blank)
     expect sender == "Your friend"

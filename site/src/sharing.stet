@@ -10,12 +10,13 @@ import ./stages { last_stage }
 // What the key of a parameter is made of, including one that an app has added to a link.
 const key_bytes = ascii_set_where(c => c is 'a'..='z' | 'A'..='Z' | '0'..='9' | '_' | '-' | '.')
 
-pub fn query_for(pacing: Pacing, name: Str) -> Href {
-  "?name={name}&marks={write_levels(pacing.ruler.marks)}&margins={write_levels(pacing.margins)}"
+pub fn query_for(pacing: Pacing) -> Href {
+  (marks, margins) = (write_levels(pacing.ruler.marks), write_levels(pacing.margins))
+  "?name={pacing.name}&marks={marks}&margins={margins}"
 }
 
-pub fn link_to(pacing: Pacing, name: Str, page_address: Str) -> Text {
-  "{page_address.cut('#').0.cut('?').0}{query_for(pacing, name)}"
+pub fn link_to(pacing: Pacing, page_address: Str) -> Text {
+  "{page_address.cut('#').0.cut('?').0}{query_for(pacing)}"
 }
 
 // Gives none for a link that's damaged, since a mended one would be nobody's ruler.

@@ -1,25 +1,26 @@
 import ./answers { Answer }
 
-fn link_from(name: Str) -> Text { link_to(Pacing.original(), name, "/") }
+fn link_from(name: Str) -> Text { link_to(Pacing.original().named(name), "/") }
 
 test "a link gives back the ruler and the margins that went in" (answers: List<Answer>) {
   yours = Pacing.yours(Fit.of(answers))
-  expect read_link(link_to(yours, "たぬき & co #1?", "/"))
+  expect read_link(link_to(yours.named("たぬき & co #1?"), "/"))
     == Pacing { ..yours, name: "たぬき & co #1?", tint: :friend }
 }
 
 test "no name and no address can damage a link" (name: Text, address: Text) {
   sent = Pacing { ..Pacing.tinker(), margins: List.filled_by(21, stage => stage) }
-  expect read_link(link_to(sent, name, address)) == Pacing { ..sent, name: names.from_link(name) }
+  expect read_link(link_to(sent.named(name), address))
+    == Pacing { ..sent, name: names.from_link(name) }
 }
 
 test "a margin that's wider than the ruler is sent as the whole ruler" {
   sent = Pacing { ..Pacing.original(), margins: List.filled(21, 1002) }
-  expect read_link(link_to(sent, "Aki", "/"))?.margins == List.filled(21, 1000)
+  expect read_link(link_to(sent.named("Aki"), "/"))?.margins == List.filled(21, 1000)
 }
 
 test "a link keeps the page's folder, and drops a friend's ruler that was in the address" {
-  expect link_to(Pacing.original(), "Aki", "/games/?name=Bo#top")
+  expect link_to(Pacing.original().named("Aki"), "/games/?name=Bo#top")
     .starts_with("/games/?name=Aki&marks=0-50-100-")
 }
 
@@ -50,7 +51,7 @@ fn written(words: [Word]) -> Text {
     :ampersand => "&"
     :name => "name=Bo"
     :marks => "marks={write_levels(Pacing.tinker().ruler.marks)}"
-    :other_link => link_to(Pacing.tinker(), "Bo", "https://example.com/")
+    :other_link => link_to(Pacing.tinker().named("Bo"), "https://example.com/")
   })
 
   texts.join("")
@@ -60,7 +61,7 @@ test "whatever comes before a link, it gives its sender's name and ruler" (
   words: List<Word>,
   name: Text,
 ) {
-  link = link_to(Pacing.original(), name, each("https://example.com/", ""))
+  link = link_to(Pacing.original().named(name), each("https://example.com/", ""))
   sent = Pacing { ..Pacing.original(), name: names.from_link(name), tint: :friend }
   expect read_pasted(written(words) + link) == sent
 }
