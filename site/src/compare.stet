@@ -5,7 +5,7 @@ import widgets/dialog
 import widgets/toasts
 import ./creature { Creature }
 import ./everyone
-import ./line_up { Member, Side }
+import ./line_up { Keeping, Member, Side }
 import ./names { first_name }
 import ./pacing { Pacing }
 import ./people
@@ -27,10 +27,6 @@ var chosen: (Text, Text)? = none
 
 live friend = sharing.read_link(router.url)
 live members = line_up.of(everyone.members, @friend)
-
-// The kept friends who have the link's very ruler, whatever their names.
-live kept_as =
-  @members.filter(it => @friend is some(sent) and it.keeps(sent)).map(it => it.pacing.name)
 
 live ids: (Text, Text) = @chosen else (player.id, line_up.address_id)
 live first = line_up.find(@members, @ids.0, @friend)
@@ -84,12 +80,7 @@ pub view Compare(on.judge) {
     </div>
   }
   <LineUp/>
-  if @members.first_where(it => it.source == :address) is some(member) {
-    <KeepRuler key={router.url} sent={member.pacing}/>
-  } else if @kept_as.size > 1 {
-    // It's kept under its own name, and under another too.
-    <div class="plate keep"><AlreadyKept/></div>
-  }
+  if @friend is some(sent) { <KeepRuler key={router.url} sent={sent}/> }
   if @first is some(first) and @second is some(second) {
     (one, other) = line_up.as_compared(first, second, player.id)
     <section class="plate verdict">
@@ -106,6 +97,21 @@ pub view Compare(on.judge) {
 }
 
 view KeepRuler(sent: Pacing) {
+  live keeping = Keeping.of(@members, sent)
+
+  match @keeping {
+    // One form serves both, so that it keeps the focus when the ruler is kept under another name.
+    :not_kept | :under_other_names(_) => <KeepForm sent={sent}>
+      <WhereKept sent={sent} keeping={@keeping}/>
+    </KeepForm>
+    :under_own_and_other_names(_, _) => <div class="plate keep">
+      <WhereKept sent={sent} keeping={@keeping}/>
+    </div>
+    :under_own_name(_) => {}
+  }
+}
+
+view KeepForm(sent: Pacing, children: view()) {
   var refusal: Text? = none
 
   action keep(typed: Text) {
@@ -140,11 +146,7 @@ view KeepRuler(sent: Pacing) {
   }
 
   <form class="plate keep" on.submit={keep(@name_to_keep)}>
-    if @kept_as.is_empty() {
-      <p>"The ruler from {sent.name} is only in this link, until you keep it."</p>
-    } else {
-      <AlreadyKept/>
-    }
+    children()
     <label>
       "Keep it as"
       <input autocomplete="off" value={edit @name_to_keep} on.input={@refusal = none}/>
@@ -154,8 +156,12 @@ view KeepRuler(sent: Pacing) {
   </form>
 }
 
-view AlreadyKept() {
-  <p>"This ruler is already kept as {wording.series(@kept_as)}."</p>
+view WhereKept(sent: Pacing, keeping: Keeping) {
+  if keeping is :under_other_names(keepers) | :under_own_and_other_names(_, keepers) {
+    <p>"This ruler is already kept as {wording.series(keepers)}."</p>
+  } else {
+    <p>"The ruler from {sent.name} is only in this link, until you keep it."</p>
+  }
 }
 
 view LineUp() {

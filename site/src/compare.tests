@@ -148,6 +148,7 @@ test "a ruler that's kept under another name is said to be, and can be kept agai
   tab = open_tab("/")
   open_link(tab, nameless)
   keep_as(tab, "Cy")
+  expect tab.is_focused("Keep")
   for _ in 0..2 {
     expect keeping(tab) == ["This ruler is already kept as Cy."]
     expect lined_up(tab) == ["Cy", "Your friend"]

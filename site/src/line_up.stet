@@ -10,13 +10,42 @@ pub type Source = player(answer_count: Size) | kept | address
 
 pub data Member { key id: Text, source: Source, pacing: Pacing }
 
-pub fn Member.keeps(self, sent: Pacing) -> Bool {
-  @source == :kept and @pacing.ruler == sent.ruler and @pacing.margins == sent.margins
+// Whether the ruler in the address is already kept. Two friends' rulers can be the same, so only a
+// friend who has its name too takes its place. `id` is that friend's, and `names` are those of all
+// who have the ruler.
+pub type Keeping =
+  | not_kept
+  | under_other_names(names: List<Text>)
+  | under_own_name(id: Text)
+  | under_own_and_other_names(id: Text, names: List<Text>)
+
+pub fn Keeping.of(members: [Member], sent: Pacing) -> Keeping {
+  keepers = members.filter(
+    it => it.source == :kept and it.pacing.ruler == sent.ruler and it.pacing.margins == sent.margins
+  )
+  keeper_names = keepers.map(it => it.pacing.name)
+  own_id = keepers.first_where(it => is_same_name(it.pacing.name, sent.name))?.id
+  match own_id {
+    none if keepers.is_empty() => :not_kept
+    none => :under_other_names(keeper_names)
+    some(id) if keepers.size == 1 => :under_own_name(id)
+    some(id) => :under_own_and_other_names(id, keeper_names)
+  }
 }
 
-// Two friends' rulers can be the same, so it takes the name too.
-pub fn Member.is_copy_of(self, sent: Pacing) -> Bool {
-  @keeps(sent) and is_same_name(@pacing.name, sent.name)
+// The friend who takes the link's place.
+fn Keeping.own_id(self) -> Text? {
+  match self {
+    :not_kept | :under_other_names(_) => none
+    :under_own_name(id) | :under_own_and_other_names(id, _) => id
+  }
+}
+
+spec fn Member.is_copy_of(self, sent: Pacing) -> Bool {
+  @source == :kept
+    and @pacing.ruler == sent.ruler
+    and @pacing.margins == sent.margins
+    and is_same_name(@pacing.name, sent.name)
 }
 
 // `sent` is the ruler in the address.
@@ -35,7 +64,7 @@ pub fn of(people: [Member], sent: Pacing?) -> List<Member> {
   }
 
   var members = people.filter(it => it.source != :player(0))
-  if sent is some(pacing) and not people.any(it => it.is_copy_of(pacing)) {
+  if sent is some(pacing) and Keeping.of(people, pacing).own_id() is none {
     members.push(Member { id: address_id, source: :address, pacing })
   }
 
@@ -44,9 +73,13 @@ pub fn of(people: [Member], sent: Pacing?) -> List<Member> {
 
 // The ruler in the address is still found once it's been kept.
 pub fn find(members: [Member], id: Str, sent: Pacing?) -> Member? {
-  members.first_where(it => {
-    it.id == id or (id == address_id and sent is some(pacing) and it.is_copy_of(pacing))
-  })
+  kept_id = if id == address_id and sent is some(pacing) {
+    Keeping.of(members, pacing).own_id()
+  } else {
+    none
+  }
+
+  members.first_where(it => it.id == (kept_id else id))
 }
 
 // One of the two who are compared, under the name and the color that they have there.
