@@ -3,10 +3,6 @@
 .disc { display: grid; align-items: center; aspect-ratio: 1; margin-bottom: 0.5rem; padding: 0 2% 6% 8%; border-radius: 50%; background: color-mix(in srgb, currentColor 15%, transparent); }
 form { max-width: none; }
 
-.keep { display: grid; grid-template-columns: minmax(0, 22rem) auto; align-items: end; justify-content: start; gap: 0.5rem; }
-.keep button { align-self: end; }
-.keep p { grid-column: 1 / -1; overflow-wrap: anywhere; }
-
 .line-up { display: grid; grid-template-columns: repeat(auto-fill, minmax(10.5rem, 1fr)); gap: 0.5rem; margin: 0; padding: 0; list-style: none; }
 .line-up li { margin: 0; padding: 0.5rem; border: 2px solid transparent; border-radius: 10px; text-align: center; overflow-wrap: anywhere; }
 .line-up .chosen { border-color: var(--plain); background: var(--paper); }

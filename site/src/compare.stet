@@ -1,15 +1,12 @@
 // The screen that lines everyone up and compares any two. A friend's link stays in the address.
-import browser
 import router
-import widgets/dialog
-import widgets/toasts
 import ./creature { Creature }
 import ./everyone
-import ./line_up { Keeping, Member, Side }
-import ./names { first_name }
+import ./keep_ruler { KeepRuler }
+import ./line_up { Member, Side }
 import ./pacing { Pacing }
-import ./people
 import ./player
+import ./send_ruler { SendRuler }
 import ./sharing
 import ./theater { Theater }
 import ./two_rulers { TwoRulers }
@@ -18,25 +15,22 @@ import ./wording
 // A longer line-up can push the comparison out of sight, so it gets a button that leads there.
 const longest_short_line_up = 4
 
-// What's been typed is kept here, so that it outlasts a visit to another screen.
+// This is outside the view, so that it outlasts a visit to another screen.
 var pasted = ""
-var name_to_keep = ""
 
 // The ids of the two who are compared. Until someone chooses, they're this player and the link.
 var chosen: (Text, Text)? = none
 
-live friend = sharing.read_link(router.url)
-live members = line_up.of(everyone.members, @friend)
-
 live ids: (Text, Text) = @chosen else (player.id, line_up.address_id)
-live first = line_up.find(@members, @ids.0, @friend)
-live second = line_up.find(@members.filter(it => it.id != @first?.id), @ids.1, @friend)
+live first = line_up.find(everyone.members, @ids.0, everyone.linked)
+
+live second =
+  line_up.find(everyone.members.filter(it => it.id != @first?.id), @ids.1, everyone.linked)
 
 task take_new_link {
   restart on router.url
 
   @chosen = none
-  @name_to_keep = @friend?.name else ""
 }
 
 // Choosing the one who's already on the other side swaps the two.
@@ -49,7 +43,7 @@ fn choose_second(id: Str) {
 }
 
 pub view Invitation() {
-  if @friend is some(friend) {
+  if everyone.linked is some(friend) {
     <p class="alert">
       "{friend.name} sent you a ruler. Under Friend, it goes beside the one that you make here."
     </p>
@@ -80,7 +74,7 @@ pub view Compare(on.judge) {
     </div>
   }
   <LineUp/>
-  if @friend is some(sent) { <KeepRuler key={router.url} sent={sent}/> }
+  if everyone.linked is some(sent) { <KeepRuler key={router.url} sent={sent}/> }
   if @first is some(first) and @second is some(second) {
     (one, other) = line_up.as_compared(first, second, player.id)
     <section class="plate verdict">
@@ -96,79 +90,11 @@ pub view Compare(on.judge) {
   </div>
 }
 
-view KeepRuler(sent: Pacing) {
-  live keeping = Keeping.of(@members, sent)
-
-  match @keeping {
-    // One form serves both, so that it keeps the focus when the ruler is kept under another name.
-    :not_kept | :under_other_names(_) => <KeepForm sent={sent}>
-      <WhereKept sent={sent} keeping={@keeping}/>
-    </KeepForm>
-    :under_own_and_other_names(_, _) => <div class="plate keep">
-      <WhereKept sent={sent} keeping={@keeping}/>
-    </div>
-    :under_own_name(_) => {}
-  }
-}
-
-view KeepForm(sent: Pacing, children: view()) {
-  var refusal: Text? = none
-
-  action keep(typed: Text) {
-    skip if running
-
-    {
-      people.refresh_everyone()
-      if people.roster.friend_named(typed) is some(kept) {
-        title = "Replace {kept.name()}?"
-        detail =
-          "The ruler that's kept for {kept.name()} will be erased, and this one kept instead."
-        if not await dialog.confirm(
-          title,
-          detail: detail,
-          accept: "Replace",
-          is_destructive: true,
-        ) {
-          return
-        }
-
-        people.replace_friend(kept.id, typed, sent)
-      } else {
-        people.keep_friend(typed, sent)
-      }
-    } catch reason {
-      @refusal = wording.refusal(reason)
-      return
-    }
-
-    @refusal = none
-    toasts.show("Ruler kept", kind: :success)
-  }
-
-  <form class="plate keep" on.submit={keep(@name_to_keep)}>
-    children()
-    <label>
-      "Keep it as"
-      <input autocomplete="off" value={edit @name_to_keep} on.input={@refusal = none}/>
-    </label>
-    <button>"Keep"</button>
-    if @refusal is some(refusal) { <p class="danger" role="alert">{refusal}</p> }
-  </form>
-}
-
-view WhereKept(sent: Pacing, keeping: Keeping) {
-  if keeping is :under_other_names(keepers) | :under_own_and_other_names(_, keepers) {
-    <p>"This ruler is already kept as {wording.series(keepers)}."</p>
-  } else {
-    <p>"The ruler from {sent.name} is only in this link, until you keep it."</p>
-  }
-}
-
 view LineUp() {
   <section class="plate">
     <header class="heading">
       <h2>"The line-up"</h2>
-      if @members.size > longest_short_line_up {
+      if everyone.members.size > longest_short_line_up {
         <button on.click={Window.scroll_to("choosers")}>"Compare two"</button>
       }
     </header>
@@ -176,13 +102,13 @@ view LineUp() {
       <p class="caption pending" role="status">
         "Working out {everyone.waiting.size.with_noun("more ruler", "more rulers")}…"
       </p>
-    } else if @members.is_empty() {
+    } else if everyone.members.is_empty() {
       <p class="caption">"Nobody here has a ruler yet."</p>
     }
     <ol class="line-up">
-      for member in @members { <Place member={member}/> }
+      for member in everyone.members { <Place member={member}/> }
     </ol>
-    if @members.size > 1 {
+    if everyone.members.size > 1 {
       <div id="choosers" class="choosers">
         <Chooser label="Compare this ruler" member={@first} on.choose={choose_first(value)}/>
         <Chooser label="With this one" member={@second} on.choose={choose_second(value)}/>
@@ -217,7 +143,7 @@ view Chooser(label: Str, member: Member?, on.choose: Text) {
     {label}
     <select value={member?.id else ""} on.change={on.choose(value)}>
       if member is none { <option value="">"Choose someone"</option> }
-      for it in @members {
+      for it in everyone.members {
         <option value={it.id}>{it.list_label()}</option>
       }
     </select>
@@ -249,38 +175,6 @@ view Portrait(pacing: Pacing) {
       }
     </figcaption>
   </figure>
-}
-
-view SendRuler() {
-  var page_address = "{window.origin}{router.url}"
-  live name = names.for_link(player.name)
-  live link = sharing.link_to(Pacing.yours(player.fitted).named(@name), @page_address)
-
-  action copy_link() {
-    skip if running
-
-    if await Clipboard.write(@link) {
-      toasts.show("Link copied", kind: :success)
-    } else {
-      toasts.show(
-        "This browser wouldn't copy it. Select the link and copy it yourself.",
-        kind: :error,
-      )
-    }
-  }
-
-  <form class="plate stack" on.submit={copy_link()}>
-    <h3>"Send your ruler"</h3>
-    <p class="caption">
-      if @name.is_empty() {
-        "It goes with no name, unless you rename {first_name}."
-      } else {
-        "It goes with your name, {@name}."
-      }
-    </p>
-    <label>"Your link" <input readonly value={@link}/></label>
-    <button class="primary">"Copy link"</button>
-  </form>
 }
 
 view ReceiveRuler() {

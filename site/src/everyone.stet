@@ -1,4 +1,5 @@
 // Everyone's ruler, for the line-up. Other players' are only worked out while Friend is open.
+import router
 import ./answer_store
 import ./fit { Fit }
 import ./line_up { Member }
@@ -7,6 +8,7 @@ import ./people
 import ./player
 import ./roster { Person }
 import ./saved
+import ./sharing
 
 // About a quarter of a second's work, after which the page gets to draw and to hear a click.
 const answers_between_pauses = 1000
@@ -18,9 +20,14 @@ var worked = Map<Text, Worked>()
 
 live others = people.all.filter(it => it.id != player.id)
 
+// The ruler in the address, if there's a whole one.
+pub live linked = sharing.read_link(router.url)
+
+live in_browser = people.all.filter_map(it => member_for(it))
+pub live members = line_up.of(@in_browser, @linked)
+
 pub live answers_texts = @others.map(it => (it.id, answer_store.current_text(it.id)))
 pub live waiting = @others.filter(it => it.role == :player and current_work(it.id) is none)
-pub live members = people.all.filter_map(it => member_for(it))
 pub live damaged = @others.filter(it => it.is_damaged() or current_work(it.id)?.has_damage == true)
 
 fn current_work(id: Str) -> Worked? {
