@@ -4,14 +4,15 @@ import widgets/tabs
 import widgets/toasts
 import ./answer_store
 import ./answering
-import ./compare { Compare, Invitation }
 import ./creature { Creature }
+import ./friend { Friend }
 import ./history { History }
 import ./judge { Judge }
 import ./offer { Offer }
 import ./people
 import ./player
 import ./questions { Choice }
+import ./receive_ruler { Invitation }
 import ./results { Results }
 import ./taking_back
 import ./turn_bar { TurnBar }
@@ -116,7 +117,7 @@ view Page() {
           <Invitation/>
           <Judge on.choose={choose(value)} on.take_back={take_back()}/>
         }
-        :friend => <Compare on.judge={show(:judge)}/>
+        :friend => <Friend on.judge={show(:judge)}/>
         // Start over is there, and damaged text can be erased even if it held no whole answer.
         :answers if player.has_damage => <History key={player.id}/>
         _ if player.answer_count == 0 => <NothingYet/>
