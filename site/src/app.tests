@@ -43,23 +43,16 @@ test "a double click gives one answer" {
   expect tab.is_visible("Question 2 of 30")
 }
 
-test "a slow double click gives one answer" {
-  tab = open_tab("/")
-  tab.click("Pair 1 differs more")
-  wait(400ms)
-  tab.click("Pair 1 differs more")
-  expect tab.is_visible("Question 2 of 30")
-}
-
 test "a second click or key counts just when it's too late to be half of a double one" {
   tab = open_tab("/")
-  (gap, is_key) = (each(100ms, 300ms, 490ms, 510ms), each(false, true))
+  (gap, is_key) = (each(100ms, 300ms, 400ms, 490ms, 510ms), each(false, true))
   for _ in 0..2 {
     if is_key { tab.press("1") } else { tab.click("Pair 1 differs more") }
     wait(gap)
   }
 
-  expect saved_in(tab).answers.size == if gap < 500ms { 1 } else { 2 }
+  count = if gap < 500ms { 1 } else { 2 }
+  expect saved_in(tab).answers.size == count and tab.is_visible("Question {count + 1} of 30")
 }
 
 test "a number key answers as its button does" {
@@ -261,7 +254,7 @@ test "a friend's ruler is still there after a look at the tinker's" {
   expect tab.is_visible("Aki: stage 10.0")
 }
 
-test "a name that's been typed is still in the link after another answer" {
+test "a player's new name is still in their link after another answer" {
   tab = open_with([over((0, 10), (10, 20))])
   tab.click("Friend")
   rename(tab, "Aki")
@@ -492,7 +485,7 @@ test "a tab that has stopped saving goes on saying so" {
   (tab, other) = (open_with([over((0, 10), (10, 20))]), open_tab("/"))
   tab.set_storage_full(true)
   pick(tab, 1)
-  if tab.is_visible("Dismiss") { tab.click("Dismiss") }
+  expect warns_of_unsaved(tab) and tab.count(css(".alert button")) == 0
 
   // There's room again, but this tab won't write over what the other one has saved.
   tab.set_storage_full(false)
@@ -502,26 +495,22 @@ test "a tab that has stopped saving goes on saying so" {
   expect warns_of_unsaved(tab)
 }
 
-type Mishap = fill_browser | make_room | dismiss_notice
-
 test "whatever goes wrong, a tab warns of unsaved answers just when it has some" {
   set_time_limit(120s)
-  var rng = random.new(each(1..=4))
+  var rng = random.new(each(1..=6))
   tabs = [open_with([over((0, 10), (10, 20))]), open_tab("/")]
-  var has_unsaved = [false, false]
+
+  // The model has each tab's answers, for as long as they aren't the saved ones. With the fifth
+  // seed, a tab that has fallen behind happens to give the very answers that the other has saved.
+  var unsaved: List<List<Answer>?> = [none, none]
   for _ in 0..10 {
     number = rng.below(2)
     tab = tabs[number]
-    match Mishap.all[rng.below(Mishap.all.size)] {
-      :fill_browser => tab.set_storage_full(true)
-      :make_room => tab.set_storage_full(false)
-      :dismiss_notice => if tab.is_visible("Dismiss") { tab.click("Dismiss") }
-    }
-
-    before = saved_in(tab)
+    tab.set_storage_full(rng.below(2) == 0)
+    answers = (unsaved[number] else saved_in(tab).answers) + [shown_answer(tab, 1)]
     pick(tab, 1)
-    has_unsaved[number] = saved_in(tab) == before
-    for i, it in tabs { expect warns_of_unsaved(it) == has_unsaved[i] }
+    unsaved[number] = if saved_in(tab).answers == answers { none } else { answers }
+    for i, it in tabs { expect warns_of_unsaved(it) == (unsaved[i] is not none) }
   }
 }
 
