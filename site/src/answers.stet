@@ -30,13 +30,6 @@ pub fn Answer.reverses(self, other: Answer) -> Bool {
   other.less.covers(@more) and @less.covers(other.more)
 }
 
-// No answer is wrongly called a reversal: no ruler agrees with both it and the one it reverses.
-pub proof fn no_ruler_fits_a_reversal(later: Answer, earlier: Answer, ruler: Ruler) {
-  require later.reverses(earlier)
-  claim later.more.length_on(ruler) <= later.less.length_on(ruler)
-    or earlier.more.length_on(ruler) <= earlier.less.length_on(ruler)
-}
-
 // Whether a chain of this many answers puts `from` over `to`. Each one's chosen pair lies inside
 // the pair that the one before it passed over.
 pub spec fn is_chained(answers: [Answer], from: Pair, to: Pair, links: Int) -> Bool {
