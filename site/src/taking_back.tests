@@ -10,6 +10,7 @@ import ./browsing {
 import ./fit { Fit }
 import ./helpers { over }
 import ./questions { next_question }
+import ./wording
 
 with test_tabs
 
