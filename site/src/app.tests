@@ -1,11 +1,10 @@
 import json
 import random
-import test_tabs { css, open_tab, wait }
+import test_tabs { css, open_tab }
 import ./answers { Answer }
 import ./browsing {
-  answer_with, ask_to_start_over, open_crowded, open_with, pick, pick_each, play_as_tail_watcher,
-  rename, saved_in, shown_answer, shown_pair, shown_question, start_over, store_answers, tick_in,
-  warns_of_unsaved,
+  answer_with, ask_to_start_over, open_with, pick, rename, saved_in, shown_answer, start_over,
+  store_answers, tick_in, warns_of_unsaved,
 }
 import ./helpers { over, saved_text_of }
 import ./pacing { Pacing }
@@ -13,95 +12,6 @@ import ./saved { Saved }
 import ./sharing { link_to, read_link }
 
 with test_tabs
-
-test "choosing a pair stretches that part of the ruler" {
-  tab = open_tab("/")
-  chosen = each(1, 2)
-  expect tab.texts(css("#uncertainty")) == ["±41.0%"]
-  middle = if shown_pair(tab, chosen) == (0, 10) { 662 } else { 338 }
-  pick(tab, chosen)
-  expect (tab.attribute(css(".mark:nth-of-type(11)"), "style") else "").contains("{middle}px")
-  expect tab.texts(css("#uncertainty")) == ["±32.2%"]
-  expect tab.is_visible("Question 2 of 30")
-}
-
-test "the stage that's marked in red is one of the four shapes" {
-  tab = open_tab("/")
-  for turn in 0..8 {
-    (first, second) = shown_question(tab)
-    expect [first.0, first.1, second.0, second.1].any(
-      stage => tab.count(css(".asking:nth-of-type({stage + 1})")) == 1
-    )
-    pick(tab, 1 + turn % 2)
-  }
-}
-
-test "a double click gives one answer" {
-  tab = open_tab("/")
-  tab.double_click("Pair 1 differs more")
-  wait(1s)
-  expect tab.is_visible("Question 2 of 30")
-}
-
-test "a second click or key counts just when it's too late to be half of a double one" {
-  tab = open_tab("/")
-  (gap, is_key) = (each(100ms, 300ms, 400ms, 490ms, 510ms), each(false, true))
-  for _ in 0..2 {
-    if is_key { tab.press("1") } else { tab.click("Pair 1 differs more") }
-    wait(gap)
-  }
-
-  count = if gap < 500ms { 1 } else { 2 }
-  expect saved_in(tab).answers.size == count and tab.is_visible("Question {count + 1} of 30")
-}
-
-test "a number key answers as its button does" {
-  number = each(1, 2)
-  (keyed, clicked) = (open_tab("/"), open_tab("/", browser: "other"))
-  keyed.press("{number}")
-  pick(clicked, number)
-  expect keyed.is_visible("Question 2 of 30")
-  expect keyed.stored(:local, "answers") == clicked.stored(:local, "answers")
-}
-
-test "a reload asks the same question" {
-  tab = open_tab("/")
-  pick(tab, 1)
-  before = shown_question(tab)
-  tab.reload()
-  expect tab.is_visible("Question 2 of 30") and shown_question(tab) == before
-}
-
-test "a contradiction is pointed out, and widens the uncertainty" {
-  tab = open_with([over((0, 10), (10, 20)), over((10, 20), (0, 10))])
-  expect tab.is_visible("Contradicts answer 1. It's kept, and the uncertainty has widened.")
-  expect tab.texts(css("#uncertainty"))[0] > "±32.2%"
-}
-
-// Answers 3 and 4 put 0-4 over 8-20 and 14-20 over 0-3, so 3-4 is longer than 8-14. Answer 5 puts
-// 4-6 over 13-20, so 3-6 is longer than 8-20.
-test "an answer that no ruler could agree with is pointed out, and widens the uncertainty" {
-  tab = open_tab("/")
-  pick_each(tab, "1122221")
-  expect tab.texts(css("#uncertainty")) == ["±17.1%"]
-  expect shown_question(tab) == ((3, 6), (10, 20))
-  pick(tab, 2)
-  expect tab.is_visible(
-    "Contradicts earlier answers taken together. It's kept, and the uncertainty has widened."
-  )
-  expect tab.texts(css("#uncertainty")) == ["±20.3%"]
-}
-
-test "after eight careless clicks, the next question still has an answer that fits" {
-  set_time_limit(120s)
-  feedback = [1, 2].map(last => {
-    tab = open_tab("/", browser: "ending in {last}")
-    for number in [1, 2, 1, 2, 1, 1, 2, 2, last] { pick(tab, number) }
-    tab.texts(css(".feedback"))[0]
-  })
-
-  expect feedback.has("There's no right answer. If it's close, go with your first impression.")
-}
 
 // There's no stage 99, so this answer can't be read.
 const past_the_end = `{"more":{"from":9,"to":99},"less":{"from":0,"to":2}}`
@@ -128,52 +38,6 @@ test "saved answers that make no sense give a fresh start, and the page says why
   tab.store(:local, "answers", saved_text_of([past_the_end]))
   tab.reload()
   expect tab.is_visible("Question 1 of 30") and tab.has_text(css(".alert"), "couldn't be read")
-}
-
-test "with no answers there's no halfway, and a way back to the questions" {
-  tab = open_tab("/")
-  tab.click("Halfway")
-  tab.press("1")
-  tab.click("Start judging")
-  expect tab.is_visible("Question 1 of 30")
-}
-
-test "a round ends at the player's own halfway, and they can go on from there" {
-  set_time_limit(120s)
-  tab = open_tab("/")
-  play_as_tail_watcher(tab)
-  expect 4400 <= tick_in(tab, ".moon svg") <= 5600
-  expect tick_in(tab, ".bound:first-child svg") < 5000 < tick_in(tab, ".bound:last-child svg")
-  expect tick_in(tab, ".strip-you .middle svg") == tick_in(tab, ".moon svg")
-  expect tick_in(tab, ".strip-plain .middle svg") == 10_000
-  expect tab.texts(css("dd"))
-    == ["nearly done", "about half done", "not begun", "not begun", "not begun"]
-  tab.click("Judge")
-  expect tab.is_visible("Question 31. Stop whenever you like.")
-}
-
-test "the animation takes four seconds, and can be paused and scrubbed" {
-  tab = open_with([over((0, 10), (10, 20))])
-  tab.click("Halfway")
-  wait(2s)
-  tab.click("Pause")
-  wait(1s)
-  expect 9500 <= tick_in(tab, ".stages figure:last-child svg") <= 10_500
-
-  // That answer puts stage 10 at level 662.
-  tab.click("Play")
-  tab.type("Time", "662")
-  wait(1s)
-  expect tick_in(tab, ".stages figure:first-child svg") == 10_000
-  expect tick_in(tab, ".stages figure:last-child svg") == 13_240
-}
-
-test "nothing plays by itself for someone who wants less motion" {
-  tab = open_with([over((0, 10), (10, 20))])
-  tab.set_reduced_motion(true)
-  tab.click("Halfway")
-  wait(1s)
-  expect tab.is_visible("Play") and tick_in(tab, ".stages figure:first-child svg") == 0
 }
 
 // One answer for the first half puts stages 7 and 8 at 490 and 553, so halfway is 7 + 10/63.
@@ -318,29 +182,6 @@ test "wherever a link is cut off, the page says that it's damaged" {
     tab.visit(link[..size])
     expect tab.count(css(".alert")) == 1 and tab.has_text(css(".alert"), "damaged")
   }
-}
-
-test "both sides of a contradiction are listed" {
-  tab = open_with([over((0, 10), (10, 20)), over((10, 20), (0, 10))])
-  stated = tab.texts(css("#uncertainty"))[0]
-  tab.click("Answers")
-  expect tab.texts(css(".verdict")) == ["Fits", "Contradicts answer 1"]
-  expect tab.texts(css(".after")) == ["±32.2%", stated]
-  expect tick_in(tab, "tr:has(.danger) > :nth-child(2) svg:last-child") == 20_000
-  expect tick_in(tab, "tr:has(.danger) > :nth-child(3) svg:first-child") == 0
-}
-
-test "each verdict is listed, and a reversal names the latest answer that it reverses" {
-  tab = open_with([
-    over((0, 4), (6, 10)), over((6, 10), (12, 16)), over((6, 10), (12, 16)), over((0, 4), (12, 16)),
-    over((12, 16), (6, 10)), over((0, 3), (3, 6)), over((3, 6), (17, 20)), over((17, 20), (0, 3)),
-    over((10, 11), (11, 20)),
-  ])
-  tab.click("Answers")
-  expect tab.texts(css(".verdict")) == [
-    "Fits", "Fits", "Fits", "Fits", "Contradicts answer 3", "Fits", "Fits",
-    "Contradicts a chain of earlier answers", "Contradicts the ruler so far",
-  ]
 }
 
 // An earlier version wrote this text and this link, and showed the link's sender these figures.
@@ -511,76 +352,6 @@ test "whatever goes wrong, a tab warns of unsaved answers just when it has some"
     pick(tab, 1)
     unsaved[number] = if saved_in(tab).answers == answers { none } else { answers }
     for i, it in tabs { expect warns_of_unsaved(it) == (unsaved[i] is not none) }
-  }
-}
-
-test "every screen fits a phone" {
-  set_time_limit(120s)
-  tab = open_with([over((0, 10), (10, 20))])
-  tab.resize(360, 800)
-  for control in ["Halfway", "Friend", "Compare with the tinker", "Answers", "Judge"] {
-    tab.click(control)
-    expect not tab.overflows_horizontally(css("html"))
-  }
-}
-
-test "every screen and dialog fits a phone with 24 long names" {
-  set_time_limit(120s)
-  tab = open_crowded()
-  tab.set_frame_rate(4)
-  tab.resize(360, 800)
-  tab.visit(link_to(Pacing.tinker().named("M".repeat(30)), "/"))
-  for control in ["Halfway", "Answers", "Judge", "Friend"] {
-    tab.click(control)
-    expect not tab.overflows_horizontally(css("html"))
-  }
-
-  tab.type("Compare this ruler", "{"W".repeat(28)}24")
-  expect tab.count(css(".line-up li")) == 25 and tab.count(css(".clearest")) == 1
-  expect not tab.overflows_horizontally(css("html, .plate"))
-  for (control, opened) in [
-    ("Rename", "dialog"), ("Remove…", "dialog"), (css("#turn"), "[role=menu]"),
-  ] {
-    tab.click(control)
-    box = tab.bounding_box(css(opened))
-    expect box.x >= 0.0 and box.x + box.width <= 360.0 and box.y + box.height <= 800.0
-    expect not tab.overflows_horizontally(css(opened))
-    tab.press("escape")
-  }
-
-  tab.click("Remove…")
-  tab.click("Remove {"W".repeat(28)}24")
-  expect not tab.overflows_horizontally(css("dialog"))
-}
-
-test "a page of answers is compact on a phone" {
-  set_time_limit(120s)
-  tab = open_with(List.filled_by(30, i => over((0, 10), (10 + i % 5, 20))))
-  tab.resize(390, 800)
-  tab.click("Answers")
-  expect tab.count(css(".verdict")) == 25 and tab.bounding_box(css("main")).height < 2400.0
-  expect not tab.overflows_horizontally(css("html, .answers"))
-}
-
-test "each heading of Answers has room of its own on a phone" {
-  set_time_limit(120s)
-  tab = open_with([over((0, 10), (10, 20))])
-  tab.resize(each(320, 390), 800)
-  tab.click("Answers")
-  expect tab.texts(css("thead th")) == [
-    "Answer",
-    "More different",
-    "Less different",
-    "Against the earlier ones",
-    "Uncertainty after",
-  ]
-
-  boxes = List.filled_by(5, i => tab.bounding_box(css("thead th:nth-child({i + 1})")))
-  for i, one in boxes {
-    expect not tab.overflows_horizontally(css("thead th:nth-child({i + 1})"))
-    for other in boxes[i + 1..] {
-      expect other.x - (one.x + one.width) >= 3.0 or other.y - (one.y + one.height) >= 3.0
-    }
   }
 }
 

@@ -1,7 +1,29 @@
 import test_tabs { BrowserTab, css, open_tab }
-import ./browsing { pick, pick_each }
+import ./browsing { pick, pick_each, play_as_tail_watcher, tick_in }
 
 with test_tabs
+
+test "with no answers there's no halfway, and a way back to the questions" {
+  tab = open_tab("/")
+  tab.click("Halfway")
+  tab.press("1")
+  tab.click("Start judging")
+  expect tab.is_visible("Question 1 of 30")
+}
+
+test "a round ends at the player's own halfway, and they can go on from there" {
+  set_time_limit(120s)
+  tab = open_tab("/")
+  play_as_tail_watcher(tab)
+  expect 4400 <= tick_in(tab, ".moon svg") <= 5600
+  expect tick_in(tab, ".bound:first-child svg") < 5000 < tick_in(tab, ".bound:last-child svg")
+  expect tick_in(tab, ".strip-you .middle svg") == tick_in(tab, ".moon svg")
+  expect tick_in(tab, ".strip-plain .middle svg") == 10_000
+  expect tab.texts(css("dd"))
+    == ["nearly done", "about half done", "not begun", "not begun", "not begun"]
+  tab.click("Judge")
+  expect tab.is_visible("Question 31. Stop whenever you like.")
+}
 
 // `stages` are halfway, and then the two ends of its range.
 fn expect_halfway(tab: BrowserTab, stages: (Str, Str, Str), evidence: Str) {
