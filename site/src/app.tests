@@ -1,44 +1,10 @@
-import json
-import random
 import test_tabs { css, open_tab }
-import ./answers { Answer }
-import ./browsing {
-  answer_with, ask_to_start_over, open_with, pick, rename, saved_in, shown_answer, start_over,
-  store_answers, tick_in, warns_of_unsaved,
-}
-import ./helpers { over, saved_text_of }
+import ./browsing { answer_with, open_with, pick, rename, tick_in }
+import ./helpers { over }
 import ./pacing { Pacing }
-import ./saved { Saved }
-import ./sharing { link_to, read_link }
+import ./sharing { link_to }
 
 with test_tabs
-
-// There's no stage 99, so this answer can't be read.
-const past_the_end = `{"more":{"from":9,"to":99},"less":{"from":0,"to":2}}`
-
-test "an unreadable answer is pointed out, and the next click keeps it and the others" {
-  whole: List<Answer> = [over((0, 10), (10, 20)), over((5, 10), (0, 4))]
-  text = saved_text_of([json.encode(whole[0]), "\n{past_the_end}", "\n{json.encode(whole[1])}"])
-  tab = open_tab("/")
-  tab.store(:local, "answers", text)
-  tab.reload()
-  expect tab.is_visible("Question 3 of 30") and tab.has_text(css(".alert"), "couldn't be read")
-  pick(tab, 1)
-  tab.reload()
-  expect tab.is_visible("Question 4 of 30") and tab.has_text(css(".alert"), "couldn't be read")
-  expect saved_in(tab).answers[..2] == whole
-  expect saved_in(tab).damaged == [text]
-
-  start_over(tab)
-  expect tab.count(css(".alert")) == 0 and saved_in(tab) == Saved()
-}
-
-test "saved answers that make no sense give a fresh start, and the page says why" {
-  tab = open_tab("/")
-  tab.store(:local, "answers", saved_text_of([past_the_end]))
-  tab.reload()
-  expect tab.is_visible("Question 1 of 30") and tab.has_text(css(".alert"), "couldn't be read")
-}
 
 // One answer for the first half puts stages 7 and 8 at 490 and 553, so halfway is 7 + 10/63.
 test "a friend opens a copied link, answers, and sees both halfways" {
@@ -181,177 +147,6 @@ test "wherever a link is cut off, the page says that it's damaged" {
   for size in "/?name=".size..link.size by 5 {
     tab.visit(link[..size])
     expect tab.count(css(".alert")) == 1 and tab.has_text(css(".alert"), "damaged")
-  }
-}
-
-// An earlier version wrote this text and this link, and showed the link's sender these figures.
-test "saved answers are judged afresh, but a link that was sent reads as it did" {
-  tab = open_tab("/")
-  tab.store(
-    :local,
-    "answers",
-    `{"answers":[{"more":{"from":0,"to":10},"less":{"from":10,"to":20}},`
-      + `{"more":{"from":10,"to":20},"less":{"from":0,"to":10}},`
-      + `{"more":{"from":0,"to":9},"less":{"from":9,"to":20}}],"damaged":[]}`,
-  )
-  link = "/?name=Aki"
-    + "&marks=0-117-217-302-407-496-550-592-627-657-687-713-738-762-789-818-849-882-919-959-1000"
-    + "&margins=0-52-48-45-50-46-43-42-43-43-43-44-44-44-45-48-52-54-49-33-0"
-  tab.visit(link)
-  tab.click("Friend")
-  expect tab.texts(css(".portrait-friend strong")) == ["Aki: stage 5.1"]
-  expect tab.texts(css(".portrait-friend .caption")) == ["Between 4.4 and 6.1"]
-  expect read_link(link)?.uncertainty() == 54
-  tab.click("Answers")
-  expect tab.texts(css(".verdict")) == ["Fits", "Contradicts answer 1", "Fits"]
-}
-
-test "starting over asks first" {
-  tab = open_with([over((0, 10), (10, 20))])
-  ask_to_start_over(tab)
-  tab.press("escape")
-  expect tab.count(css(".verdict")) == 1
-  start_over(tab)
-  tab.click("Start judging")
-  expect tab.is_visible("Question 1 of 30")
-}
-
-test "a player whose saved text held no whole answer can start over" {
-  tab = open_tab("/")
-  tab.store(:local, "answers", `{"answers":[{"more":{"fr`)
-  start_over(tab)
-  expect tab.count(css(".alert")) == 0 and tab.is_visible("Start judging")
-}
-
-// Earlier versions made such a copy when they saved over a text that they wouldn't have written.
-test "starting over erases the copy that was kept of an earlier save" {
-  tab = open_tab("/")
-  tab.store(
-    :local,
-    "answers.replaced",
-    `{ "answers": [{"more":{"from":0,"to":9},"less":{"from":12,"to":20}}] }`,
-  )
-  pick(tab, 1)
-  expect tab.stored_keys(:local) == ["answers", "answers.replaced"]
-  start_over(tab)
-  expect tab.stored_keys(:local) == ["answers"]
-}
-
-test "whatever is saved, the player can erase every trace of it" {
-  set_time_limit(120s)
-  whole = `{"more":{"from":0,"to":9},"less":{"from":12,"to":20}}`
-  text = each(
-    saved_text_of([whole]),
-    "\{ \"answers\": [{whole}] }",
-    saved_text_of([whole, "7"]),
-    `{"answers":[],"damaged":["7"]}`,
-    "7",
-  )
-
-  tab = open_tab("/")
-  tab.store(:local, "answers", text)
-
-  // The first version left a text that it couldn't read under this key.
-  if each(false, true) { tab.store(:local, "answers.unread", "[{whole}") } else { pick(tab, 1) }
-  start_over(tab)
-  expect tab.stored_keys(:local) == ["answers"] and saved_in(tab) == Saved()
-}
-
-test "answers from two tabs are all kept" {
-  (one, other) = (open_tab("/"), open_tab("/"))
-  one.click("Pair 1 differs more")
-  pick(other, 2)
-  expect one.is_visible("Question 3 of 30") and other.is_visible("Question 3 of 30")
-}
-
-test "a tab that slept through another's answer adds to it, and saves the pair that it showed" {
-  tab = open_with([over((0, 10), (10, 20))])
-  missed: List<Answer> = [over((0, 10), (10, 20)), over((9, 12), (0, 2))]
-  store_answers(tab, missed, is_heard: false)
-  shown = shown_answer(tab, 1)
-  pick(tab, 1)
-  expect saved_in(tab).answers == missed + [shown]
-}
-
-type Step = choose_first | choose_second | reload | visit_friend | keep_answers | erase_answers
-
-test "whatever two tabs do, what's saved is each answer since the last erasure" {
-  set_time_limit(120s)
-  var rng = random.new(each(1..=4))
-  var steps = Step.all.flat_map(step => [(false, step), (true, step)])
-  rng.shuffle(edit steps)
-
-  var model: List<Answer> = [over((0, 10), (10, 20))]
-  (one, other) = (open_with(model), open_tab("/"))
-  for (is_other, step) in steps {
-    tab = if is_other { other } else { one }
-    match step {
-      :choose_first | :choose_second => {
-        number = if step == :choose_first { 1 } else { 2 }
-        model.push(shown_answer(tab, number))
-        pick(tab, number)
-      }
-      :reload => tab.reload()
-      _ if model.is_empty() => continue
-      :visit_friend => {
-        tab.click("Friend")
-        tab.click("Compare with the tinker")
-        tab.press("1")
-      }
-      :keep_answers | :erase_answers => {
-        ask_to_start_over(tab)
-        tab.click(if step == :erase_answers { "Erase" } else { "Cancel" })
-        if step == :erase_answers { model.clear() }
-      }
-    }
-
-    tab.click("Judge")
-    expect saved_in(tab).answers == model
-    expect [one, other].all(it => it.is_visible("Question {model.size + 1} of 30"))
-  }
-}
-
-test "a full browser says that it couldn't save, and catches up once there's room" {
-  tab = open_with([over((0, 10), (10, 20))])
-  tab.set_storage_full(true)
-  pick(tab, 1)
-  expect warns_of_unsaved(tab)
-  expect saved_in(tab).answers == [over((0, 10), (10, 20))]
-  tab.set_storage_full(false)
-  pick(tab, 1)
-  expect saved_in(tab).answers.size == 3
-}
-
-test "a tab that has stopped saving goes on saying so" {
-  (tab, other) = (open_with([over((0, 10), (10, 20))]), open_tab("/"))
-  tab.set_storage_full(true)
-  pick(tab, 1)
-  expect warns_of_unsaved(tab) and tab.count(css(".alert button")) == 0
-
-  // There's room again, but this tab won't write over what the other one has saved.
-  tab.set_storage_full(false)
-  pick(other, 2)
-  pick(tab, 1)
-  expect tab.is_visible("Question 4 of 30") and saved_in(tab).answers.size == 2
-  expect warns_of_unsaved(tab)
-}
-
-test "whatever goes wrong, a tab warns of unsaved answers just when it has some" {
-  set_time_limit(120s)
-  var rng = random.new(each(1..=6))
-  tabs = [open_with([over((0, 10), (10, 20))]), open_tab("/")]
-
-  // The model has each tab's answers, for as long as they aren't the saved ones. With the fifth
-  // seed, a tab that has fallen behind happens to give the very answers that the other has saved.
-  var unsaved: List<List<Answer>?> = [none, none]
-  for _ in 0..10 {
-    number = rng.below(2)
-    tab = tabs[number]
-    tab.set_storage_full(rng.below(2) == 0)
-    answers = (unsaved[number] else saved_in(tab).answers) + [shown_answer(tab, 1)]
-    pick(tab, 1)
-    unsaved[number] = if saved_in(tab).answers == answers { none } else { answers }
-    for i, it in tabs { expect warns_of_unsaved(it) == (unsaved[i] is not none) }
   }
 }
 

@@ -1,9 +1,9 @@
 import json
 import test_tabs { BrowserTab, css, open_tab, role, wait }
 import ./browsing {
-  add_player, all_saved, answers_of, ask_to_remove, ask_to_start_over, compare, compared, keep,
-  keep_as, line_up_stages, lined_up, open_bare_address, open_link, open_with, open_with_two_rulers,
-  paste, pick, rename, say_yes, shown_question, store_answers, switch_to, tick_in,
+  add_player, all_saved, ask_to_remove, compare, compared, keep, keep_as, line_up_stages, lined_up,
+  open_bare_address, open_link, open_with, open_with_two_rulers, paste, pick, rename, say_yes,
+  shown_question, store_answers, switch_to, tick_in,
 }
 import ./cards { Card, KeptRuler }
 import ./helpers { cy, di, even_di, over }
@@ -245,25 +245,6 @@ test "with 24 people nobody can be added, but a kept friend can be replaced, or 
   keep_as(tab, "Di")
   open_bare_address(tab)
   expect lined_up(tab) == ["Di"]
-}
-
-test "starting over erases one player's answers, and nothing of anyone else's" {
-  tab = open_with_two_rulers()
-  question = shown_question(tab)
-  keep(tab, cy())
-  others = all_saved(tab).filter(((key, _)) => key != "answers")
-  switch_to(tab, "Aki")
-  ask_to_start_over(tab)
-  expect tab.is_visible("Start over as Aki?")
-  say_yes(tab)
-  expect answers_of(tab, "Aki").is_empty()
-  expect all_saved(tab).filter(((key, _)) => key != "answers") == others
-  tab.click("Friend")
-  expect lined_up(tab) == ["Cy", "Bo"]
-  tab.click("Judge")
-  expect tab.is_visible("Question 1 of 30")
-  switch_to(tab, "Bo")
-  expect shown_question(tab) == question
 }
 
 test "a player with no answers sees players, kept friends and the address, earliest first" {

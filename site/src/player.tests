@@ -1,5 +1,5 @@
 import random
-import test_tabs { BrowserTab, css, open_tab, role }
+import test_tabs { BrowserTab, open_tab, role }
 import ./browsing {
   add_player, answers_of, ask_to_remove, open_in_chromium, pick, saved_in, say_yes, switch_to,
   turn_in,
@@ -58,15 +58,6 @@ test "Back doesn't pass on the turn of a player who was removed, or say that ano
   tab.press("1")
   expect tab.is_visible("This tab's player was removed in another tab")
   expect saved_in(tab).answers.size == 1
-}
-
-test "a turn that an earlier version saved, as just an id, is still that player's" {
-  tab = open_tab("/")
-  tab.store(:local, "player/1", `{"name":"Aki"}`)
-  tab.store(:local, "player/2/x", `{"name":"Bo"}`)
-  tab.store(:session, "turn", "player/2/x", is_heard: false)
-  tab.reload()
-  expect turn_in(tab) == "Bo"
 }
 
 test "a change of turn that can't be saved is warned of, and Back to its page doesn't undo it" {

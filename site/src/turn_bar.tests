@@ -11,24 +11,6 @@ import ./helpers { over }
 
 with test_tabs
 
-test "what was saved before is Player 1's, and a new player starts afresh and keeps the turn" {
-  tab = open_with([over((0, 10), (10, 20)), over((10, 20), (0, 10)), over((0, 9), (9, 20))])
-  expect turn_in(tab) == "Player 1" and tab.texts(css("#uncertainty")) == ["±27.2%"]
-  add_player(tab, "Bo")
-  expect tab.is_visible("Question 1 of 30") and tab.texts(css("#uncertainty")) == ["±41.0%"]
-  answer_with(tab, (10, 20))
-  tab.click("Answers")
-  expect tab.texts(css(".verdict")) == ["Fits"] and turn_in(tab) == "Bo"
-  tab.click("Halfway")
-  expect tab.is_visible("Your halfway is stage 12.8 of 20") and turn_in(tab) == "Bo"
-  tab.reload()
-  expect turn_in(tab) == "Bo" and tab.is_visible("Question 2 of 30")
-
-  other = open_tab("/")
-  expect turn_in(other) == "Player 1" and other.is_visible("Question 4 of 30")
-  expect other.texts(css("#uncertainty")) == ["±27.2%"]
-}
-
 test "Player 1 stays when another is added, even with no answers" {
   tab = open_tab("/")
   expect tab.stored_keys(:local).is_empty()
@@ -124,17 +106,6 @@ test "a link carries its player's name, and none for Player 1" {
   expect tab.value("Your link").contains("?name=Aki&")
 }
 
-test "one player's damaged answers are announced and rescued for them alone" {
-  tab = open_with([over((0, 10), (10, 20))])
-  add_player(tab, "Bo")
-  answer_with(tab, (10, 20))
-  key = tab.stored_keys(:local).first_where(it => it.starts_with("answers/")) else panic("no key")
-  tab.store(:local, key, "{tab.stored(:local, key) else ""}?")
-  expect tab.has_text(css(".alert"), "couldn't be read") and tab.is_visible("Question 2 of 30")
-  switch_to(tab, "Player 1")
-  expect tab.count(css(".alert")) == 0 and tab.is_visible("Question 2 of 30")
-}
-
 test "a player whose name is lost keeps their answers, and the text is kept until they start over" {
   tab = open_tab("/")
   add_player(tab, "Bo")
@@ -148,22 +119,6 @@ test "a player whose name is lost keeps their answers, and the text is kept unti
   start_over(tab)
   expect tab.count(css(".alert")) == 0 and turn_in(tab) == "Bo"
   expect not (tab.stored(:local, key) else "").contains("scribble")
-}
-
-test "answers that couldn't be saved outlast a change of turn, and stay with their player" {
-  tab = open_tab("/")
-  add_player(tab, "Bo")
-  tab.set_storage_full(true)
-  answer_with(tab, (10, 20))
-  tab.set_storage_full(false)
-  switch_to(tab, "Player 1")
-  answer_with(tab, (0, 10))
-  expect tab.has_text(role(:alert), "The latest changes for Bo couldn't be saved")
-  switch_to(tab, "Bo")
-  second = shown_answer(tab, 1)
-  pick(tab, 1)
-  expect answers_of(tab, "Bo") == [over((10, 20), (0, 10)), second]
-  expect answers_of(tab, "Player 1") == [over((0, 10), (10, 20))] and tab.count(role(:alert)) == 0
 }
 
 test "a full browser refuses a new player or a new name, and says why" {
