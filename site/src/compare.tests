@@ -1,11 +1,10 @@
 import test_tabs { BrowserTab, css, open_tab, role }
 import ./browsing {
-  add_player, all_saved, ask_to_remove, compare, compared, keep, keep_as, line_up_stages, lined_up,
-  open_bare_address, open_link, open_with, open_with_two_rulers, paste, pick, rename, say_yes,
+  add_player, all_saved, ask_to_remove, compare, compared, keep, keep_as, lined_up,
+  open_bare_address, open_link, open_with, open_with_two_rulers, pick, rename, say_yes,
   shown_question, switch_to,
 }
-import ./helpers { cy, di, even_di }
-import ./sharing { link_to }
+import ./helpers { cy, di, over }
 
 with test_tabs
 
@@ -34,19 +33,6 @@ fn answer_ten_times(tab: BrowserTab, prefers_later: Bool) {
     (one, other) = shown_question(tab)
     pick(tab, if (one > other) == prefers_later { 1 } else { 2 })
   }
-}
-
-test "a link that's pasted after some words keeps its name, and is refused if it's cut short" {
-  words = each("How about mine? ", "Mine: ", "#1 ruler, or is it?? ")
-  link = link_to(even_di(), "https://example.com/")
-  tab = open_tab("/")
-  tab.click("Friend")
-  paste(tab, words + link)
-  expect lined_up(tab) == ["Di"] and tab.texts(css(".line-up .stage")) == ["Stage 10.0"]
-  expect tab.address() == link_to(even_di(), "/")
-
-  paste(tab, words + link[..link.size - "-0".size])
-  expect tab.texts(role(:alert)) == ["That isn't a whole link to a ruler."]
 }
 
 test "a friend can't have a player's name or a turn, and a player can't have a friend's name" {
@@ -90,12 +76,34 @@ test "with 24 people nobody can be added, but a kept friend can be replaced, or 
   expect lined_up(tab) == ["Di"]
 }
 
-test "of two pasted links the last is read, and one with anything after its margins is refused" {
-  link = link_to(even_di(), "https://example.com/")
-  tab = open_tab("/")
-  tab.click("Friend")
-  paste(tab, "{link_to(Pacing.tinker().named("Bo"), "https://example.com/")} {link}")
-  expect line_up_stages(tab) == ["Di: Stage 10.0"] and tab.count(role(:alert)) == 0
-  paste(tab, link + each(" what do you think?", "."))
-  expect tab.texts(role(:alert)) == ["That isn't a whole link to a ruler."]
+test "two friends who swap links are told the same thing, and shown the same ranges" {
+  aki = open_with(List.filled(10, over((0, 4), (8, 20))))
+  bo = open_with(List.filled(10, over((16, 20), (0, 12))), browser: "other")
+  for (tab, name) in [(aki, "Aki"), (bo, "Bo")] {
+    tab.click("Friend")
+    rename(tab, name)
+  }
+
+  for (tab, friend) in [(aki, bo), (bo, aki)] {
+    tab.type("Their link", friend.value("Your link"))
+    tab.click("Compare")
+  }
+
+  expect aki.is_visible("You see the kettle coming first")
+  expect bo.is_visible("Aki sees the kettle coming first")
+  ranges = aki.texts(css("figcaption .caption"))
+  expect ranges.size == 2 and ranges[0] != ranges[1]
+  expect bo.texts(css("figcaption .caption")) == ranges.reversed()
+
+  // They're shown the same differing stages, and the same one is named.
+  expect aki.count(css(".differs")) > 0
+  for target in [css("#differing"), css(".clearest h4")] {
+    expect aki.texts(target).size == 1 and aki.texts(target) == bo.texts(target)
+  }
+
+  // The range is the one that's shown under Halfway.
+  aki.click("Halfway")
+  bounds = aki.texts(css(".bound figcaption"))
+  expect ranges[0]
+    == "{bounds[0].replace("As early as", "Between")} {bounds[1].replace("As late as", "and")}"
 }

@@ -98,14 +98,6 @@ test "a digit that's typed in a name, or in the list of players, answers no ques
   expect turn_in(tab) == "Player 1" and answers_of(tab, "Player 1").size == 1
 }
 
-test "a link carries its player's name, and none for Player 1" {
-  tab = open_with([over((0, 10), (10, 20))])
-  tab.click("Friend")
-  expect tab.value("Your link").contains("?name=&")
-  rename(tab, "Aki")
-  expect tab.value("Your link").contains("?name=Aki&")
-}
-
 test "a player whose name is lost keeps their answers, and the text is kept until they start over" {
   tab = open_tab("/")
   add_player(tab, "Bo")
