@@ -1,8 +1,7 @@
 import test_tabs { BrowserTab, css, open_tab, role }
 import ./browsing {
   add_player, all_saved, ask_to_remove, compare, compared, keep, keep_as, lined_up,
-  open_bare_address, open_link, open_with, open_with_two_rulers, pick, rename, say_yes,
-  shown_question, switch_to,
+  open_bare_address, open_link, open_with, pick, rename, say_yes, shown_question, switch_to,
 }
 import ./helpers { cy, di, over }
 
@@ -33,22 +32,6 @@ fn answer_ten_times(tab: BrowserTab, prefers_later: Bool) {
     (one, other) = shown_question(tab)
     pick(tab, if (one > other) == prefers_later { 1 } else { 2 })
   }
-}
-
-test "a friend can't have a player's name or a turn, and a player can't have a friend's name" {
-  tab = open_with_two_rulers()
-  before = all_saved(tab)
-  open_link(tab, cy())
-  keep_as(tab, " aki")
-  expect tab.texts(role(:alert)) == ["There's already a player called Aki."]
-  expect all_saved(tab) == before
-  keep_as(tab, "Cy")
-  expect compared(tab) == ["You: stage 12.8", "Cy: stage 10.0"]
-  tab.click(css("#turn"))
-  expect tab.texts(css(".option")) == ["Aki", "Bo"]
-  tab.press("escape")
-  add_player(tab, "CY")
-  expect tab.texts(role(:alert)) == ["There's already a kept friend called Cy."]
 }
 
 test "with 24 people nobody can be added, but a kept friend can be replaced, or removed for room" {

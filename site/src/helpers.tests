@@ -1,6 +1,8 @@
 import json
 import ./answers { Answer, Pair }
+import ./cards { Card }
 import ./pacing { Pacing }
+import ./roster { Roster }
 import ./ruler { Ruler }
 
 // The answer that the first pair of stages differs more than the second.
@@ -29,3 +31,11 @@ fn friend(name: Str, marks: [Int], margin: Int) -> Pacing {
   margins = List.filled_by(21, stage => if 0 < stage < 20 { margin } else { 0 })
   Pacing { name, tint: :friend, ruler: Ruler(marks), margins }
 }
+
+pub fn card_text(name: Str) -> Text? { json.encode(Card { name }) }
+
+pub fn roster_of(names: [Str]) -> Roster {
+  Roster.of(List.filled_by(names.size, i => ("player/{i + 1}/x", card_text(names[i]))))
+}
+
+pub fn names_in(roster: Roster) -> List<Text> { roster.people.map(person => person.card.name) }

@@ -1,12 +1,10 @@
-import json
 import random
 import test_tabs { css, open_tab, role, wait }
 import ./answers { Answer }
 import ./browsing {
-  add_player, all_saved, answer_with, answers_of, ask_to_remove, line_up_stages, open_with, pick,
-  rename, say_yes, shown_answer, start_over, store_answers, switch_to, tabs_of_aki_and_bo, turn_in,
+  add_player, all_saved, answer_with, answers_of, ask_to_remove, pick, rename, say_yes,
+  shown_answer, start_over, switch_to, tabs_of_aki_and_bo, turn_in,
 }
-import ./cards { Card }
 import ./helpers { over }
 
 with test_tabs
@@ -16,57 +14,6 @@ test "Player 1 stays when another is added, even with no answers" {
   expect tab.stored_keys(:local).is_empty()
   add_player(tab, "Bo")
   expect turn_in(open_tab("/")) == "Player 1"
-}
-
-test "a name that's refused says why, and adds nobody" {
-  (typed, reason) = each(
-    (" bo ", "There's already a player called Bo."),
-    ("   ", "A name needs at least one character, besides spaces."),
-    ("x".repeat(31), "A name can have at most 30 characters."),
-  )
-
-  tab = open_tab("/")
-  add_player(tab, "Bo")
-  keys = tab.stored_keys(:local)
-  add_player(tab, typed)
-  expect tab.texts(role(:alert)) == [reason] and tab.stored_keys(:local) == keys
-}
-
-test "a name that differs only in spaces or invisible characters is refused" {
-  taken = "There's already a player called Bo Li."
-  (typed, reason) = each(
-    ("Bo  Li", taken),
-    ("Bo\u{a0}Li", taken),
-    ("Bo Li\u{200b}", taken),
-    ("\u{200b}", "A name needs at least one character, besides spaces."),
-  )
-
-  tab = open_tab("/")
-  rename(tab, "Bo Li")
-  add_player(tab, typed)
-  expect tab.texts(role(:alert)) == [reason] and tab.stored_keys(:local) == ["player/1"]
-}
-
-test "a name that's accepted is saved with its own spaces and joiners" {
-  typed = each("BoLi", "👩\u{200d}🍳", "Cy  \u{a0}Wu")
-  tab = open_tab("/")
-  rename(tab, "Bo Li")
-  add_player(tab, typed)
-  expect tab.count(role(:alert)) == 0 and answers_of(tab, typed).is_empty()
-}
-
-test "a player who was saved with a blank name or a lookalike keeps their answers, as Player 2" {
-  tab = open_with([over((0, 10), (10, 20))])
-  rename(tab, "Bo Li")
-  theirs: List<Answer> = [over((10, 20), (0, 10)), over((9, 20), (0, 6))]
-  tab.store(:local, "player/2/x", json.encode(Card { name: each("Bo  Li", "\u{200b}") }))
-  store_answers(tab, theirs, id: "player/2/x")
-  saved = all_saved(tab)
-  tab.reload()
-  expect turn_in(tab) == "Bo Li" and tab.is_visible("Question 2 of 30")
-  switch_to(tab, "Player 2")
-  expect tab.is_visible("Question 3 of 30") and tab.count(css(".alert")) == 0
-  expect all_saved(tab) == saved
 }
 
 test "renaming keeps the answers, and may change just the case" {
@@ -277,21 +224,4 @@ test "whatever two tabs do, each player has just the answers given under their n
       }
     }
   }
-}
-
-test "a lookalike gets their own name back, as it was saved, once the earlier person is renamed" {
-  tab = open_tab("/")
-  pick(tab, 1)
-  rename(tab, "Bo Li")
-  card = json.encode(Card { name: "Bo  Li" })
-  tab.store(:local, "player/2/x", card)
-  switch_to(tab, "Player 2")
-  pick(tab, 2)
-  switch_to(tab, "Bo Li")
-  rename(tab, "Aki")
-  tab.click("Friend")
-
-  // A browser draws the two spaces as one.
-  expect line_up_stages(tab) == ["Aki: Stage 7.2", "Bo Li: Stage 12.8"]
-  expect tab.stored(:local, "player/2/x") == card
 }
