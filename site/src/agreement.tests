@@ -1,5 +1,6 @@
 import random
 import ./helpers { over }
+import ./simulated_players { play, random_eye }
 
 fn agreement_of(answers: [Answer]) -> Agreement? {
   var agreement = Agreement()
@@ -55,4 +56,13 @@ test "a clash has to be made of the answers, with weights that cancel" {
   expect not is_clash(even, [yes])
   expect not is_clash([even[0], Weighted { answer: no, weight: 1 }], [yes, no])
   expect not is_clash([], [yes, no])
+}
+
+// Close calls are the hardest case for the search, which would panic here if it went wrong.
+test "long rounds of close calls are settled, and some of them leave no ruler" {
+  set_time_limit(120s)
+  var rng = random.new(3)
+  noise = each(30.0, 100.0, 1_000_000.0)
+  fit = play(random_eye(edit rng), noise, 200, edit rng)
+  expect fit.entries.any(entry => entry.verdict == :leaves_no_ruler)
 }

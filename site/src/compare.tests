@@ -1,9 +1,8 @@
-import test_tabs { BrowserTab, css, open_tab, role }
+import test_tabs { BrowserTab, css, open_tab }
 import ./browsing {
-  add_player, all_saved, ask_to_remove, compare, compared, keep, keep_as, lined_up,
-  open_bare_address, open_link, open_with, pick, rename, say_yes, shown_question, switch_to,
+  add_player, compare, compared, open_link, open_with, pick, rename, shown_question, switch_to,
 }
-import ./helpers { cy, di, over }
+import ./helpers { cy, over }
 
 with test_tabs
 
@@ -32,31 +31,6 @@ fn answer_ten_times(tab: BrowserTab, prefers_later: Bool) {
     (one, other) = shown_question(tab)
     pick(tab, if (one > other) == prefers_later { 1 } else { 2 })
   }
-}
-
-test "with 24 people nobody can be added, but a kept friend can be replaced, or removed for room" {
-  set_time_limit(120s)
-  tab = open_with([])
-  for number in 2..=23 {
-    tab.store(:local, "player/{number}/x", "\{\"name\":\"No. {number}\"}")
-  }
-
-  keep(tab, cy())
-  full = "This browser already holds 24 people. Remove someone to make room."
-  add_player(tab, "Ed")
-  expect tab.texts(role(:alert)) == [full]
-  keep(tab, di())
-  expect tab.texts(role(:alert)) == [full]
-  keep_as(tab, "Cy")
-  say_yes(tab)
-  expect tab.texts(css(".range")) == List.filled(2, "Between 7.5 and 11.0")
-
-  ask_to_remove(tab, "Cy")
-  say_yes(tab)
-  expect not all_saved(tab).any(((_, text)) => text.contains("Cy") or text.contains("marks"))
-  keep_as(tab, "Di")
-  open_bare_address(tab)
-  expect lined_up(tab) == ["Di"]
 }
 
 test "two friends who swap links are told the same thing, and shown the same ranges" {

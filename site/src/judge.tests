@@ -81,14 +81,3 @@ test "an answer that no ruler could agree with is pointed out, and widens the un
   )
   expect tab.texts(css("#uncertainty")) == ["±20.3%"]
 }
-
-test "after eight careless clicks, the next question still has an answer that fits" {
-  set_time_limit(120s)
-  feedback = [1, 2].map(last => {
-    tab = open_tab("/", browser: "ending in {last}")
-    for number in [1, 2, 1, 2, 1, 1, 2, 2, last] { pick(tab, number) }
-    tab.texts(css(".feedback"))[0]
-  })
-
-  expect feedback.has("There's no right answer. If it's close, go with your first impression.")
-}

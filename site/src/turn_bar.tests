@@ -1,11 +1,13 @@
+// Adding, switching, renaming and removing people, which covers people.stet too.
 import random
 import test_tabs { css, open_tab, role, wait }
 import ./answers { Answer }
 import ./browsing {
-  add_player, all_saved, answer_with, answers_of, ask_to_remove, pick, rename, say_yes,
-  shown_answer, start_over, switch_to, tabs_of_aki_and_bo, turn_in,
+  add_player, all_saved, answer_with, answers_of, ask_to_remove, keep, keep_as, lined_up,
+  open_bare_address, open_with, pick, rename, say_yes, shown_answer, start_over, switch_to,
+  tabs_of_aki_and_bo, turn_in,
 }
-import ./helpers { over }
+import ./helpers { cy, di, over }
 
 with test_tabs
 
@@ -224,4 +226,29 @@ test "whatever two tabs do, each player has just the answers given under their n
       }
     }
   }
+}
+
+test "with 24 people nobody can be added, but a kept friend can be replaced, or removed for room" {
+  set_time_limit(120s)
+  tab = open_with([])
+  for number in 2..=23 {
+    tab.store(:local, "player/{number}/x", "\{\"name\":\"No. {number}\"}")
+  }
+
+  keep(tab, cy())
+  full = "This browser already holds 24 people. Remove someone to make room."
+  add_player(tab, "Ed")
+  expect tab.texts(role(:alert)) == [full]
+  keep(tab, di())
+  expect tab.texts(role(:alert)) == [full]
+  keep_as(tab, "Cy")
+  say_yes(tab)
+  expect tab.texts(css(".range")) == List.filled(2, "Between 7.5 and 11.0")
+
+  ask_to_remove(tab, "Cy")
+  say_yes(tab)
+  expect not all_saved(tab).any(((_, text)) => text.contains("Cy") or text.contains("marks"))
+  keep_as(tab, "Di")
+  open_bare_address(tab)
+  expect lined_up(tab) == ["Di"]
 }
