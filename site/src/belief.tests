@@ -1,5 +1,6 @@
 import random
 import ./fit { Fit }
+import ./pacing { Pacing }
 import ./ruler { Ruler }
 import ./simulated_players { play, random_eye, watching }
 import ./stages { Part }
@@ -44,15 +45,29 @@ test "thirty answers find a careful player's ruler, and its margins hold nine ma
 
 test "the margins hold nine marks in ten for players who mostly watch the tail" {
   set_time_limit(120s)
-  eye = watching(:tail, 10)
+  eye = watching([:tail], 10)
   expect eye.marks[7] == 843
   expect crowd(30, 50.0, 30, shared_eye: eye).covered >= 90
 }
 
 test "the margins hold nine marks in ten whichever part a player watches, up to ten times over" {
   set_time_limit(120s)
-  eye = watching(each(Part.all), each(2, 5, 10))
+  eye = watching([each(Part.all)], each(2, 5, 10))
   expect crowd(60, 50.0, 30, shared_eye: eye).covered >= 90
+}
+
+test "for watchers of two parts far apart the margins hold, but halfway's range often misses" {
+  set_time_limit(120s)
+  eye = watching([:tail, :spout], 10)
+  expect crowd(100, 50.0, 30, shared_eye: eye).covered >= 90
+
+  var rng = random.new(1), misses = 0
+  for _ in 0..100 {
+    (earliest, latest) = Pacing.yours(play(eye, 50.0, 30, edit rng)).halfway_range()
+    if not (earliest <= eye.halfway() <= latest) { misses += 1 }
+  }
+
+  expect 25 <= misses <= 40
 }
 
 test "a careful player who keeps judging ends with a better ruler than thirty answers gave" {

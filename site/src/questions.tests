@@ -41,6 +41,18 @@ test "the earlier pair comes on both sides" {
   expect 10 <= earlier_first <= 20
 }
 
+test "a player who always chooses the earlier pair gets 11 repeats in 30 questions" {
+  var fit = Fit()
+  for _ in 0..30 {
+    question = next_question(fit)
+    fit.record(
+      question.answer(if question.first.from < question.second.from { :first } else { :second })
+    )
+  }
+
+  expect Set.of(fit.entries.map(entry => entry.answer)).size == 30 - 11
+}
+
 test "a slip among the saved answers leaves a question that has an answer that fits" {
   fit = Fit.of([
     over((0, 10), (10, 20)), over((11, 20), (0, 6)), over((13, 20), (1, 7)),

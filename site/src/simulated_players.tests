@@ -16,10 +16,10 @@ pub fn random_eye(edit rng: random.Rng) -> Ruler {
   Ruler(totals.map(total => (1000.0 * total / totals[last_stage]).to_int_clamped()))
 }
 
-// A made-up player, who sees each step of one part as this many times any other.
-pub fn watching(part: Part, times: Int) -> Ruler {
+// A made-up player, who sees each step of these parts as this many times any other.
+pub fn watching(parts: [Part], times: Int) -> Ruler {
   totals = List.filled_by(last_stage + 1, stage => {
-    stage + (times - 1) * (stage.clamp(part.start, part.end) - part.start)
+    stage + (times - 1) * parts.sum(part => stage.clamp(part.start, part.end) - part.start)
   })
 
   Ruler(totals.map(total => 1000 * total / totals[last_stage]))
