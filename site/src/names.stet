@@ -3,7 +3,8 @@
 // A name comes in three ways, which differ in who is there to put a bad one right.
 // - A typed name is refused, since whoever typed it can try again.
 // - A name in a link is mended, since its sender can't be asked, and the ruler is still good.
-// - A saved name is never rewritten. If it can't be used, its owner goes by a stand-in.
+// - A saved name is left as it is, since it may be usable again once another is given up. While it
+//   isn't, its owner goes by a stand-in.
 import unicode
 import ./roles { Role }
 
